@@ -1,0 +1,83 @@
+// The frequency bands, and how loud each one is.
+
+import math
+import ./codes { Reader, Writer }
+import ./mdct { frame_size }
+import ./pulses { Spectrum }
+
+pub const band_count = 21
+
+pub type Band = Int where 0 <= it < band_count
+pub type Edge = Int where 0 <= it <= frame_size
+
+// Bands widen with frequency, roughly as the ear's do. At 48 kHz a bin is 23 Hz wide.
+const edges: [Edge; band_count + 1] = [
+  0, 4, 8, 12, 16, 24, 32, 40, 48, 64, 80, 96, 128, 160, 192, 256, 320, 384, 512, 640, 768, 1024,
+]
+
+// Returns a band's first bin, and the one after its last.
+pub inline fn bins(band: Band) -> (Edge, Edge) {
+  claim result.0 < result.1
+
+  (edges[band], edges[band + 1])
+}
+
+// A band's loudness, in steps of 1.5 dB from -138 dB to +51 dB. Level 0 is silence.
+pub type Level = Int where 0 <= it <= max_level
+pub type Levels = [Level; band_count]
+
+const level_bits = 7
+pub const max_level = (1 << level_bits) - 1
+
+// The level of a band whose bins are all 1.
+pub const unit_level = 93
+
+pub fn measure_levels(spectrum: Spectrum) -> Levels {
+  var levels: Levels = [0; band_count]
+  for band in 0..band_count {
+    (start, end) = bins(band)
+    power = math.dot(spectrum[start..end], spectrum[start..end]) / F32(end - start)
+
+    // Anything below level 1 is silence. The encoder's limit on samples keeps to the top level.
+    levels[band] = (2.0 * power.log2() + F32(unit_level) + 0.5).to_int_clamped(0, max_level)
+  }
+
+  levels
+}
+
+// A level that's near the one below it is written as a 1 and its difference. Any other is written
+// as a 0 and the level itself.
+const difference_bits = 3
+const largest_fall = 4
+
+pub const max_levels_bits = band_count * (1 + level_bits)
+
+pub fn write_levels(levels: Levels, edit writer: Writer) {
+  var previous: Level = 0
+  for level in levels {
+    difference = (level - previous + largest_fall) & max_level
+    if difference < 1 << difference_bits {
+      writer.put(2 * difference + 1, 1 + difference_bits)
+    } else {
+      writer.put(2 * level, 1 + level_bits)
+    }
+
+    previous = level
+  }
+}
+
+pub fn read_levels(edit reader: Reader) -> Levels {
+  var levels: Levels = [0; band_count], level: Level = 0
+  for band in 0..band_count {
+    level = if reader.bits(1) == 1 {
+      // Differences wrap around, so that every one is valid.
+      (level + reader.bits(difference_bits) - largest_fall) & max_level
+    } else {
+      reader.bits(level_bits)
+    }
+
+    levels[band] = level
+  }
+
+  levels
+}

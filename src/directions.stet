@@ -1,0 +1,111 @@
+// Directions, and grids of them at several precisions.
+//
+// A grid's points are the whole numbers with |front| + |left| + |up| equal to its radius, which
+// make an octahedron. Every grid has the six axes, and is the same on the left as on the right.
+
+import ./codes { Reader, Writer }
+
+pub data Vector { front: F32, left: F32, up: F32 }
+
+pub inline fn Vector.dot(self, other: Vector) -> F32 {
+  @front * other.front + @left * other.left + @up * other.up
+}
+
+// A higher precision is a finer grid. Precision 0 stores no direction at all.
+pub type Precision = Int where 0 <= it <= max_precision
+
+pub const max_precision = 9
+
+type Radius = Int where 1 <= it <= 31
+
+// From precision 1 up, the largest grid that fits each number of bits.
+const radii: [Radius; max_precision] = [1, 2, 3, 5, 7, 11, 15, 22, 31]
+
+// The most bits that a direction takes.
+pub table max_bits(precision: Precision) -> Int {
+  0    => 0
+  1    => 3
+  else => precision + 3
+}
+
+// Writes the grid's point for a vector of any length. A zero vector counts as straight ahead.
+pub fn write(direction: Vector, precision: Precision, edit writer: Writer) {
+  if precision == 0 { return }
+  radius = radii[precision - 1]
+  codes.put_up_to(edit writer, u32(index_of(snap(direction, radius), radius)), last_index(radius))
+}
+
+// Returns a vector of length 1, or a zero vector at precision 0.
+pub fn read(edit reader: Reader, precision: Precision) -> Vector {
+  if precision == 0 { return Vector { front: 0.0, left: 0.0, up: 0.0 } }
+  radius = radii[precision - 1]
+  point = point_at(reader.up_to(last_index(radius)), radius)
+  vector = Vector { front: F32(point.front), left: F32(point.left), up: F32(point.up) }
+  length = vector.dot(vector).sqrt()
+  Vector { front: vector.front / length, left: vector.left / length, up: vector.up / length }
+}
+
+data Point { front: Int, left: Int, up: Int }
+
+// Returns the point that's nearest to where the direction meets the octahedron.
+fn snap(direction: Vector, radius: Radius) -> Point {
+  sizes = [direction.front.abs(), direction.left.abs(), direction.up.abs()]
+  total = sizes[0] + sizes[1] + sizes[2]
+  if total == 0.0 { return Point { front: radius, left: 0, up: 0 } }
+
+  // Each part is rounded down, and the units that are left go to those that lost the most.
+  var whole = [0; 3], lost = [F32(0); 3]
+  for axis in 0..3 {
+    exact = sizes[axis] / total * F32(radius)
+    whole[axis] = exact.to_int_clamped(0, radius)
+    lost[axis] = exact - F32(whole[axis])
+  }
+
+  for _ in whole.sum()..radius {
+    axis = if lost[0] >= max(lost[1], lost[2]) { 0 } else if lost[1] >= lost[2] { 1 } else { 2 }
+    whole[axis] += 1
+    lost[axis] -= 1.0
+  }
+
+  Point {
+    front: if direction.front < 0.0 { -whole[0] } else { whole[0] },
+    left: if direction.left < 0.0 { -whole[1] } else { whole[1] },
+    up: if direction.up < 0.0 { -whole[2] } else { whole[2] },
+  }
+}
+
+// Points are numbered ring by ring from the top, and then likewise from the bottom, with the
+// horizon counted only once. Each ring starts at the front and turns to the left.
+fn last_index(radius: Radius) -> u32 { u32(4 * radius * radius + 1) }
+
+// A pole is ring 0, and ring n has 4n points.
+fn points_inside(ring: Int) -> Int {
+  if ring == 0 { 0 } else { 2 * ring * (ring - 1) + 1 }
+}
+
+fn index_of(point: Point, radius: Radius) -> Int {
+  ring = radius - point.up.abs()
+  around = if point.left >= 0 { ring - point.front } else { 3 * ring + point.front }
+  hemisphere = if point.up < 0 { points_inside(radius + 1) } else { 0 }
+  hemisphere + points_inside(ring) + around
+}
+
+fn point_at(index: u32, radius: Radius) -> Point {
+  require index <= last_index(radius)
+
+  upper_points = points_inside(radius + 1)
+  is_below = index >= upper_points
+  from_pole = if is_below { index - upper_points } else { Int(index) }
+
+  var ring = 0
+  while ring < radius and points_inside(ring + 1) <= from_pole { ring += 1 }
+  around = from_pole - points_inside(ring)
+  front = if around <= 2 * ring { ring - around } else { around - 3 * ring }
+  side = ring - front.abs()
+
+  Point {
+    front,
+    left: if around <= 2 * ring { side } else { -side },
+    up: if is_below { ring - radius } else { radius - ring },
+  }
+}
