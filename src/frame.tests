@@ -1,0 +1,44 @@
+import random
+import ./analysis { Estimate }
+import ./bands { band_count }
+import ./directions { Vector }
+
+const up = Vector { front: 0.0, left: 0.0, up: 1.0 }
+const all_sharp: Estimates = [Estimate { intensity: up, diffuseness: 0.0 }; band_count]
+
+// Every band is sharp, and its level is far from its neighbors', so the clues take the most bits.
+fn hardest_spectrum() -> Spectrum {
+  var rng = random.new(1), spectrum = pulses.silent_spectrum
+  for band in 0..band_count {
+    (start, end) = bands.bins(band)
+    for bin in start..end {
+      spectrum[bin] = F32(rng.normal() * if band % 2 == 0 { 1.0 } else { 0.01 })
+    }
+  }
+
+  spectrum
+}
+
+test "the hardest frame fits, and keeps its levels and directions" {
+  allowance = each(512, 519, 520, 1_365, 16_384)
+  var out: List<u8> = [7]
+  write(hardest_spectrum(), all_sharp, allowance, edit out)
+  expect out[0] == 7 and allowance - 8 < 8 * (out.size - 1) <= allowance
+
+  frame = read(out[1..], allowance)
+  expect frame.levels == bands.measure_levels(hardest_spectrum())
+  expect frame.clues.all(clue => clue.spread == 0 and clue.direction == up)
+}
+
+test "a silent frame reads back as silent" {
+  var out = List<u8>()
+  write(pulses.silent_spectrum, all_sharp, 512, edit out)
+  expect read(out, 512).is_silent() and read(out, 512).spectrum == pulses.silent_spectrum
+}
+
+test "any bytes read as a finite spectrum" (bytes: List<u8>, seed: u32, allowance: Allowance) {
+  var rng = random.new(seed)
+  for frame in [bytes, rng.bytes(byte_size(allowance)), List.filled(2048, u8(0xff))] {
+    expect read(frame, allowance).spectrum.all(value => value.is_finite())
+  }
+}
