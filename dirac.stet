@@ -2,3 +2,23 @@
 // frequency band, and plays it in stereo for any angle of the head.
 
 pub module
+
+import ./src/clues
+import ./src/container
+import ./src/encoder
+
+pub type Allowance = clues.Allowance
+pub type SampleRate = container.SampleRate
+pub type Layout = encoder.Layout
+pub type Options = encoder.Options
+pub type BadSamples = encoder.BadSamples
+pub type Encoder = encoder.Encoder
+
+// Compresses a whole recording, whose four channels are interleaved. To pass it a piece at a time,
+// use an Encoder.
+pub fn encode(samples: [F32], sample_rate: SampleRate, options: Options = Options {}) -> List<u8>
+    fails BadSamples {
+  var whole = Encoder(sample_rate, options)
+  whole.push(samples)
+  whole.finish()
+}

@@ -1,0 +1,72 @@
+// A whole recording, in which each number is little-endian:
+//
+//   4 bytes  "DIR1", where the 1 is the format's version
+//   2 bytes  each frame's allowance, in bits
+//   4 bytes  the sample rate
+//   8 bytes  the length, in samples of one channel
+//   frames   one for each 1,024 samples or part of that, and one more, since frames overlap
+//   4 bytes  the CRC-32C of all that came before
+
+import crc
+import ./clues { Allowance }
+import ./frame
+import ./mdct { frame_size }
+
+const magic = "DIR1"
+const checksum_size = 4
+pub const header_size = 18
+
+// Samples of one channel in a second.
+pub type SampleRate = Int where 1 <= it <= 0xffff_ffff
+
+pub data Header { allowance: Allowance, sample_rate: SampleRate, length: Size }
+
+pub type Damaged = not_a_recording | bad_header | wrong_size | bad_checksum
+
+Damaged is Shown {
+  fn text(self) -> Text {
+    match self {
+      :not_a_recording => "this isn't a dirac recording, or is in a later format"
+      :bad_header => "the recording's allowance, sample rate or length is impossible"
+      :wrong_size => "the recording is cut short, or has extra bytes at its end"
+      :bad_checksum => "the recording doesn't match its checksum"
+    }
+  }
+}
+
+pub fn Header.frame_count(self) -> Size { @length.ceil_div(frame_size) + 1 }
+
+// Returns where a frame starts.
+pub fn Header.offset_of(self, index: Size) -> Int {
+  require index <= @frame_count()
+
+  header_size + index * frame.byte_size(@allowance)
+}
+
+// Fills in the space that was left for the header, and adds the checksum.
+pub fn seal(header: Header, edit bytes: List<u8>) {
+  require bytes.size >= header_size
+
+  bytes[..4].copy_from(magic)
+  bytes.store_le16(4, u16(header.allowance))
+  bytes.store_le32(6, u32(header.sample_rate))
+  bytes.store_le64(10, u64(header.length))
+  bytes.put_le32(crc.crc32c(0, bytes))
+}
+
+// Checks a whole recording, and returns its header.
+pub fn check(bytes: [u8]) -> Header fails Damaged {
+  claim if succeeds { result.offset_of(result.frame_count()) <= bytes.size }
+
+  if not bytes.starts_with(magic) { fail :not_a_recording }
+  if bytes.size < header_size { fail :wrong_size }
+  allowance = Allowance.of(bytes.load_le16(4)) else fail :bad_header
+  sample_rate = SampleRate.of(bytes.load_le32(6)) else fail :bad_header
+  length = Size.of(bytes.load_le64(10)) else fail :bad_header
+
+  header = Header { allowance, sample_rate, length }
+  end = header.offset_of(header.frame_count())
+  if bytes.size != end + checksum_size { fail :wrong_size }
+  if bytes.load_le32(end) != crc.crc32c(0, bytes[..end]) { fail :bad_checksum }
+  header
+}

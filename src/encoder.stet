@@ -1,0 +1,115 @@
+// Turns four channels of samples into a recording.
+
+import ./analysis { Analyzer }
+import ./clues { Allowance }
+import ./container { Header, SampleRate }
+import ./frame
+import ./mdct { Block, Row, frame_size }
+import ./pulses
+
+// The order and scale of the four channels. AmbiX is W, Y, Z, X, with SN3D scaling. FuMa is W, X,
+// Y, Z, with W 3 dB down.
+pub type Layout = ambix | fuma
+
+pub data Options {
+  // The most bits that each frame of 1,024 samples may take. At 48 kHz the default is 96 kbit/s.
+  allowance: Allowance = 2_048,
+  layout: Layout = :ambix,
+}
+
+// Full scale is 1. This is 24 dB above that, and is as much as a band's level can express.
+const max_sample = 16.0
+
+// `out_of_range` has the index of a number that's NaN or beyond ±16, in the slice that was passed.
+pub type BadSamples = not_four_channels | out_of_range(Size)
+
+BadSamples is Shown {
+  fn text(self) -> Text {
+    match self {
+      :not_four_channels => "the number of samples isn't a multiple of four"
+      :out_of_range(index) => "sample {index} isn't a number from -16 to 16, where full scale is 1"
+    }
+  }
+}
+
+// Takes samples a piece at a time, and keeps only what it has compressed.
+pub unique type Encoder {
+  header: Header,
+  layout: Layout,
+  analyzer: Analyzer,
+  earlier: Block,
+  later: Block,  // The frame that's being filled.
+  out: List<u8>,
+}
+
+pub fn Encoder.new(sample_rate: SampleRate, options: Options = Options {}) -> Encoder {
+  Encoder {
+    header: Header { allowance: options.allowance, sample_rate, length: 0 },
+    layout: options.layout,
+    analyzer: Analyzer(),
+    earlier: mdct.silent_block,
+    later: mdct.silent_block,
+    out: List.filled(container.header_size, u8(0)),
+  }
+}
+
+// Adds samples, with the four channels interleaved. If it fails, it has added none of them.
+pub fn Encoder.push(edit self, samples: [F32]) fails BadSamples {
+  if samples.size % 4 != 0 { fail :not_four_channels }
+  if find_out_of_range(samples) is some(index) { fail :out_of_range(index) }
+
+  var rest = samples
+  while not rest.is_empty() {
+    filled = @header.length % frame_size
+    count = min(rest.size / 4, frame_size - filled)
+    copy_as_ambix(rest[..4 * count], @layout, edit @later[filled..filled + count])
+    rest = rest[4 * count..]
+    @header.length += count
+    if filled + count == frame_size { @write_frame() }
+  }
+}
+
+// Returns the recording.
+pub fn Encoder.finish(take self) -> List<u8> {
+  filled = @header.length % frame_size
+  if filled > 0 {
+    @later[filled..].fill(mdct.silent_row)
+    @write_frame()
+  }
+
+  // Every sample is in two frames, so the last ones need a frame of silence after them.
+  @later = mdct.silent_block
+  @write_frame()
+  container.seal(@header, edit @out)
+  take @out
+}
+
+fn Encoder.write_frame(edit self) {
+  var spectra = mdct.silent_block, pressure = pulses.silent_spectrum
+  mdct.forward(@earlier, @later, edit spectra)
+  @earlier = @later
+
+  for bin in 0..frame_size { pressure[bin] = spectra[bin][0] }
+  frame.write(pressure, @analyzer.estimate(spectra), @header.allowance, edit @out)
+}
+
+simd fn find_out_of_range(samples: [F32]) -> Size? {
+  for index, sample in samples {
+    if not (sample.abs() <= max_sample) { return index }
+  }
+
+  none
+}
+
+simd fn copy_as_ambix(samples: [F32], layout: Layout, edit rows: [Row]) {
+  require samples.size == 4 * rows.size
+
+  for i in 0..rows.size {
+    var row = mdct.silent_row
+    for k in 0..4 { row[k] = samples[4 * i + k] }
+    rows[i] = match layout {
+      :ambix => row
+      :fuma => [row[0] * F32(2).sqrt(), row[2], row[3], row[1]]
+    }
+  }
+}

@@ -1,0 +1,30 @@
+import dirac { Allowance, Encoder, Options }
+import ./scenes { noise, place }
+
+type Length = Int where 0 <= it <= 2_500
+
+test "the size depends only on the length and the allowance" {
+  (length, frames) = each((0, 1), (1, 2), (1_024, 2), (1_025, 3), (2_048, 3))
+  allowance: Allowance = each(512, 1_001, 16_384)
+  encoded = dirac.encode(place(noise(length), 30.0), 48_000, Options { allowance })
+  expect encoded.size == 22 + frames * (allowance / 8)
+}
+
+test "it doesn't matter how the samples are cut into pieces" (cuts: [Length; 3]) {
+  samples = place(noise(2_500), 30.0)
+  var encoder = Encoder(48_000), done = 0
+  for cut in cuts.sorted() + [2_500] {
+    encoder.push(samples[4 * done..4 * cut])
+    done = cut
+  }
+
+  expect encoder.finish() == dirac.encode(samples, 48_000)
+}
+
+test "a piece with a bad sample is refused whole" {
+  var encoder = Encoder(48_000), samples = place(noise(1_500), 0.0)
+  expect encoder.push(samples[..7]) fails :not_four_channels
+  samples[5_000] = each(F32.nan(), F32.infinity(), 16.001, -32_768.0)
+  expect encoder.push(samples) fails :out_of_range(5_000)
+  expect encoder.finish() == dirac.encode([], 48_000)
+}
