@@ -1,0 +1,41 @@
+import math { pi }
+
+type Percent = Int where 0 <= it <= 100
+
+const ahead = Vector { front: 1.0, left: 0.0, up: 0.0 }
+
+fn Vector.is_near(self, front: F32, left: F32, up: F32) -> Bool {
+  @dot(Vector { front, left, up }).is_near(1.0, 1e-6)
+}
+
+test "where the left ear points" {
+  quarter = pi / 2.0
+  expect left_ear(Head {}).is_near(0.0, 1.0, 0.0)
+  expect left_ear(Head { yaw: quarter }).is_near(-1.0, 0.0, 0.0)
+  expect left_ear(Head { pitch: quarter }).is_near(0.0, 1.0, 0.0)
+  expect left_ear(Head { roll: quarter }).is_near(0.0, 0.0, 1.0)
+  expect left_ear(Head { pitch: quarter, roll: quarter }).is_near(-1.0, 0.0, 0.0)
+  expect left_ear(Head { yaw: quarter, pitch: quarter, roll: quarter }).is_near(0.0, -1.0, 0.0)
+}
+
+test "any angles give a direction" (head: Head) {
+  for each_head in [head, Head { yaw: F64.max_value(), pitch: -1e300, roll: 1e22 }] {
+    ear = left_ear(each_head)
+    expect ear.dot(ear).is_near(1.0, 1e-6)
+  }
+}
+
+test "the ears get a panned source plus an even, unrelated wash" (degrees: i16, percent: Percent) {
+  (yaw, diffuseness) = (F64(degrees).to_radians(), F32(percent) / 100.0)
+  Gains { left, right, wash } = gains(ahead, diffuseness, left_ear(Head { yaw }))
+
+  // This is the usual law for panning at constant power.
+  pan = pi / 4.0 + yaw.sin().asin() / 2.0
+  (to_left, to_right, direct) = (F32(pan.cos()), F32(pan.sin()), 1.0 - diffuseness)
+  expect (left * left + wash * wash).is_near(direct * to_left * to_left + diffuseness / 2.0, 1e-4)
+  expect (right * right + wash * wash).is_near(
+    direct * to_right * to_right + diffuseness / 2.0,
+    1e-4,
+  )
+  expect (left * right - wash * wash).is_near(direct * to_left * to_right, 1e-4)
+}
