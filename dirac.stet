@@ -6,6 +6,8 @@ pub module
 import ./src/clues
 import ./src/container
 import ./src/encoder
+import ./src/player
+import ./src/stereo
 
 pub type Allowance = clues.Allowance
 pub type SampleRate = container.SampleRate
@@ -13,6 +15,11 @@ pub type Layout = encoder.Layout
 pub type Options = encoder.Options
 pub type BadSamples = encoder.BadSamples
 pub type Encoder = encoder.Encoder
+
+pub type Angle = stereo.Angle
+pub type Head = stereo.Head
+pub type Damaged = container.Damaged
+pub type Player = player.Player
 
 // Compresses a whole recording, whose four channels are interleaved. To pass it a piece at a time,
 // use an Encoder.

@@ -1,5 +1,7 @@
-// Sounds for the tests to encode, in AmbiX's order.
+// Sounds for the tests to encode, in AmbiX's order, and ways to measure what's played.
 
+import dirac { Head, Options, Player }
+import math { tau }
 import random
 
 // Places a sound at an azimuth, in degrees to the left of the front, and an elevation.
@@ -13,3 +15,41 @@ pub fn noise(length: Size, seed: Int = 1) -> List<F32> {
   var rng = random.new(seed)
   List.filled_by(length, _ => F32(rng.float() - 0.5))
 }
+
+pub fn tone(length: Size, hertz: F64) -> List<F32> {
+  List.filled_by(length, i => F32(0.5 * (tau * hertz * F64(i) / 48_000.0).sin()))
+}
+
+// Noise that comes equally from everywhere.
+pub fn wash(length: Size) -> List<F32> {
+  samples = noise(4 * length, seed: 2)
+  List.filled_by(samples.size, i => if i % 4 == 0 {
+    samples[i]
+  } else {
+    samples[i] / F32(3).sqrt()
+  })
+}
+
+pub fn open(samples: [F32], options: Options = Options {}) -> Player {
+  Player.open(dirac.encode(samples, 48_000, options))
+}
+
+pub fn play_rest(take player: Player, head: Head = Head {}) -> List<F32> {
+  var out = List.filled(2 * (player.length() - player.position), F32.nan())
+  expect 2 * player.play(head, edit out) == out.size
+  out
+}
+
+pub fn ears(stereo: [F32]) -> (List<F32>, List<F32>) {
+  pairs = stereo.size / 2
+  (List.filled_by(pairs, i => stereo[2 * i]), List.filled_by(pairs, i => stereo[2 * i + 1]))
+}
+
+pub fn energy(sound: [F32]) -> F32 { math.dot(sound, sound) }
+
+// How much more energy one sound has than another.
+pub fn decibels(sound: [F32], other: [F32]) -> F32 {
+  10.0 * (energy(sound) / energy(other)).log10()
+}
+
+pub fn difference(a: [F32], b: [F32]) -> List<F32> { List.filled_by(a.size, i => a[i] - b[i]) }

@@ -1,0 +1,56 @@
+// Plays a recording in stereo.
+
+import ./container { Damaged, Header, SampleRate }
+import ./frame
+import ./mdct { frame_size }
+import ./renderer { Renderer, Stereo }
+import ./stereo { Head }
+
+// Lengths and positions count pairs of samples, one for each ear.
+pub type Player {
+  bytes: List<u8>,
+  header: Header,
+  pub readonly position: Size = 0,
+  next_frame: Size = 0,
+  renderer: Renderer = Renderer(),
+  rendered: Stereo = [0.0; 2 * frame_size],  // What the frame before next_frame gave.
+} where position <= header.length
+
+// Checks a recording, and keeps it to play from.
+pub fn Player.open(take recording: List<u8>) -> Player fails Damaged {
+  header = container.check(recording)
+  Player { bytes: recording, header }
+}
+
+pub fn Player.length(self) -> Size { @header.length }
+pub fn Player.sample_rate(self) -> SampleRate { @header.sample_rate }
+
+// Fills `out` with the next samples, left and right in turn, and returns how many pairs it played.
+// If the recording ends first, the rest of `out` is zeros.
+//
+// A new angle fades in over the next whole frame of 1,024 pairs.
+pub fn Player.play(edit self, head: Head, edit out: [F32]) -> Size {
+  require out.size % 2 == 0
+
+  count = min(out.size / 2, @length() - @position)
+  var done: Size = 0
+  while done < count {
+    // The samples that start at n * frame_size come from frames n and n + 1.
+    while @next_frame < @position / frame_size + 2 { @render_next(head) }
+
+    start = @position % frame_size
+    piece = min(frame_size - start, count - done)
+    out[2 * done..2 * (done + piece)].copy_from(@rendered[2 * start..2 * (start + piece)])
+    done += piece
+    @position += piece
+  }
+
+  out[2 * count..].fill(0.0)
+  count
+}
+
+fn Player.render_next(edit self, head: Head) {
+  bytes = @bytes[@header.offset_of(@next_frame)..@header.offset_of(@next_frame + 1)]
+  @renderer.render(frame.read(bytes, @header.allowance), stereo.left_ear(head), edit @rendered)
+  @next_frame += 1
+}

@@ -1,0 +1,58 @@
+// Turns frames into stereo, one after another.
+
+import ./bands
+import ./decorrelator { Decorrelator }
+import ./directions { Vector }
+import ./frame { Frame }
+import ./mdct { Overlap, Row, frame_size }
+import ./stereo
+
+// A frame's samples, with left and right interleaved.
+pub type Stereo = [F32; 2 * frame_size]
+
+pub type Renderer {
+  overlap: Overlap = mdct.no_overlap,
+  decorrelator: Decorrelator = Decorrelator(),
+  was_silent: Bool = true,
+}
+
+pub fn Renderer.new() -> Renderer { Renderer {} }
+
+// Gives the samples that this frame shares with the one before it. If the head has turned between
+// them, their overlap fades from one angle to the other.
+pub simd fn Renderer.render(edit self, frame: Frame, left_ear: Vector, edit out: Stereo) {
+  is_silent = frame.is_silent()
+  if is_silent and @was_silent {
+    out.fill(0.0)
+    return
+  }
+
+  // The block's channels are the left ear, the right ear, the wash and a spare.
+  var block = mdct.silent_block
+  for band, clue in frame.clues {
+    gains = stereo.gains(clue.direction, clue.diffuseness(), left_ear)
+    row: Row = [gains.left, gains.right, gains.wash, 0.0]
+    (start, end) = bands.bins(band)
+    for bin in start..end {
+      for k in 0..4 { block[bin][k] = row[k] * frame.spectrum[bin] }
+    }
+  }
+
+  mdct.inverse(edit block, edit @overlap)
+
+  var wash = [F32(0); frame_size]
+  for i in 0..frame_size { wash[i] = block[i][2] }
+  @decorrelator.apply(edit wash)
+
+  // The wash would ring on into the silence, so it's faded out and forgotten.
+  if is_silent {
+    for i in 0..frame_size { wash[i] *= F32(frame_size - 1 - i) / F32(frame_size) }
+    @decorrelator = Decorrelator()
+  }
+
+  @was_silent = is_silent
+  for i in 0..frame_size {
+    out[2 * i] = block[i][0] + wash[i]
+    out[2 * i + 1] = block[i][1] - wash[i]
+  }
+}

@@ -1,0 +1,63 @@
+import dirac { Allowance, Head, Options, Player }
+import ./scenes { decibels, difference, ears, noise, open, place, play_rest, wash }
+
+type Length = Int where 0 <= it <= 2_500
+
+test "a sound comes back sample for sample, from the first to the last" {
+  sound = noise(each(1, 1_023, 1_024, 1_025, 3_000))
+  player = open(place(sound, 90.0), Options { allowance: 16_384 })
+  expect player.sample_rate() == 48_000
+
+  (left, right) = ears(play_rest(player))
+  expect decibels(sound, difference(left, sound)) > 55.0
+  expect right.all(sample => sample == 0.0)
+}
+
+test "playback is as long as the recording, whichever way the head turns" (
+  length: Length,
+  steps: [(Head, Length); 3],
+) {
+  var player = open(wash(length)), played = 0
+  for (head, wanted) in steps[..] + [(Head {}, 2_500)] {
+    var out = List.filled(2 * wanted, F32.nan())
+    count = player.play(head, edit out)
+    expect count == min(wanted, length - played)
+    expect out.all(sample => sample.is_finite()) and out[2 * count..].all(sample => sample == 0.0)
+    played += count
+  }
+
+  expect played == length and player.length() == length
+}
+
+test "the size of the caller's buffer makes no difference" {
+  var player = open(wash(3_000)), out = List.filled(6_000, F32(0))
+  expected = play_rest(player)
+  size = 2 * each(1, 480, 1_024, 1_500)
+  for start in 0..out.size by size {
+    _ = player.play(Head {}, edit out[start..min(start + size, out.size)])
+  }
+
+  expect out == expected
+}
+
+test "silence decodes to exact zeros" (length: Length, allowance: Allowance, head: Head) {
+  silence = List.filled(4 * length, F32(0))
+  expect play_rest(open(silence, Options { allowance }), head).all(sample => sample.bits() == 0)
+}
+
+test "a gap is exact zeros, apart from two frames at each end" {
+  start = each(1, 1_024, 1_500)
+  gap = List.filled(4 * 6_000, F32(0))
+  (left, right) = ears(play_rest(open(wash(start) + gap + wash(500)), Head { yaw: 1.0 }))
+  for i in start + 2_048..start + 6_000 - 2_048 {
+    expect left[i].bits() == 0 and right[i].bits() == 0
+  }
+
+  expect left[start + 6_000..].any(sample => sample.abs() > 0.1)
+}
+
+test "a damaged recording is refused" {
+  var recording = dirac.encode(wash(100), 48_000)
+  recording[100] ^= 1
+  expect Player.open(recording) fails :bad_checksum
+}
