@@ -49,6 +49,17 @@ pub fn Player.play(edit self, head: Head, edit out: [F32]) -> Size {
   count
 }
 
+// Moves to any position up to the length. To loop a recording, seek to 0 when it ends.
+pub fn Player.seek(edit self, position: Size) {
+  require position <= @length()
+
+  @position = position
+  @renderer = Renderer()
+
+  // Starting a frame early gives the wash time to build up.
+  @next_frame = max(position / frame_size - 1, 0)
+}
+
 fn Player.render_next(edit self, head: Head) {
   bytes = @bytes[@header.offset_of(@next_frame)..@header.offset_of(@next_frame + 1)]
   @renderer.render(frame.read(bytes, @header.allowance), stereo.left_ear(head), edit @rendered)

@@ -61,3 +61,24 @@ test "a damaged recording is refused" {
   recording[100] ^= 1
   expect Player.open(recording) fails :bad_checksum
 }
+
+test "seeking plays what would have been played there" {
+  position = each(0, 700, 2_048, 3_333, 4_999)
+  var player = open(wash(5_000))
+  expected = play_rest(player)[2 * position..]
+
+  var skipped = List.filled(2 * each(0, 2_100, 5_000), F32(0))
+  _ = player.play(Head { yaw: 2.0 }, edit skipped)
+  player.seek(position)
+
+  // Only the faint end of the wash from before the seek is missing.
+  actual = play_rest(player)
+  expect actual.size == expected.size and decibels(expected, difference(actual, expected)) > 25.0
+  if position == 0 { expect actual == expected }
+}
+
+test "nothing is left after seeking to the end" {
+  var player = open(wash(each(0, 1_024, 1_500)))
+  player.seek(player.length())
+  expect play_rest(player).is_empty()
+}
