@@ -11,10 +11,11 @@ pub type Writer = low_bits.Writer
 pub inline fn width(value: u32, top: u32) -> u32 {
   claim result <= top.bit_width()
 
-  full = top.bit_width()
-  highest_bit = u32((u64(1) << full) >> 1)
-  u32(full - Int((value | highest_bit) > top and top > 0))
+  highest = highest_place(top)
+  u32(highest) + if (value | u32(1) << highest) <= top { 1 } else { 0 }
 }
+
+inline fn highest_place(top: u32) -> Int { 31 - (top | 1).leading_zeros() }
 
 // Writes a value that's at most `top`.
 pub inline fn put_up_to(edit writer: Writer, value: u32, top: u32) {
@@ -33,7 +34,7 @@ pub inline fn Reader.bits(edit self, n: Int) -> u32 {
   require 0 <= n <= 32
   claim Int(result) < 1 << n
 
-  value = @peek(n)
+  value = @peek() & u32((u64(1) << n) - 1)
   @position += n
   value
 }
@@ -42,16 +43,13 @@ pub inline fn Reader.bits(edit self, n: Int) -> u32 {
 pub inline fn Reader.up_to(edit self, top: u32) -> u32 {
   claim result <= top
 
-  full = top.bit_width()
-  highest_bit = u32((u64(1) << full) >> 1)
-  value = @peek(full)
-  is_short = (value | highest_bit) > top
-  @position += full - Int(is_short)
-  value & ~(highest_bit * u32(Int(is_short)))
+  highest = highest_place(top)
+  highest_bit = u32(1) << highest
+  next = @peek()
+  low = next & (highest_bit - 1)
+  is_long = u32(Int((low | highest_bit) <= top))
+  @position += highest + is_long
+  low | (next & (is_long << highest))
 }
 
-inline fn Reader.peek(self, n: Int) -> u32 {
-  require 0 <= n <= 32
-
-  u32(low_bits.peek_at(@bytes, @position) & ((u64(1) << n) - 1))
-}
+inline fn Reader.peek(self) -> u32 { u32.wrap(low_bits.peek_at(@bytes, @position)) }

@@ -3,6 +3,7 @@
 // Each frame's spectrum covers that frame and the one before it. The transform keeps energy, and
 // adding up the overlapping halves of its inverse gives back the samples.
 
+import hint
 import math { pi, tau }
 
 // The number of samples in a frame, and of bins in its spectrum.
@@ -107,15 +108,29 @@ simd fn cosine_transform(edit block: Block) {
   }
 
   // The FFT has three passes of radix 8.
-  for i in 0..64 { butterfly(edit points, i, 64, i) }
-  for i in 0..64 { butterfly(edit points, i / 8 * 64 + i % 8, 8, i % 8 * 8) }
-  for i in 0..64 { butterfly(edit points, i * 8, 1, 0) }
+  fft_pass(edit points, 64)
+  fft_pass(edit points, 8)
+  fft_pass(edit points, 1)
 
   for i in 0..half {
     // It leaves each result at the index that has the same octal digits in reverse.
     point = rotate(points[i % 8 * 64 + i / 8 % 8 * 8 + i / 64], after_fft[i])
     for k in 0..4 { block[2 * i][k] = point[k] }
     for k in 0..4 { block[frame_size - 1 - 2 * i][k] = -point[4 + k] }
+  }
+}
+
+// This isn't inlined, or it would be unrolled into more code than the processor's cache holds.
+simd fn fft_pass(edit points: [Complex; half], stride: Int) {
+  require 1 <= stride <= 64
+
+  hint.no_inline()
+
+  groups = 64 / stride
+  for group in 0..groups {
+    for i in 0..stride {
+      butterfly(edit points, group * 8 * stride + i, stride, i * groups)
+    }
   }
 }
 

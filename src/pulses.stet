@@ -4,6 +4,7 @@
 // so on down to single bins (binary interpolative coding). Last come the signs. An empty stretch
 // costs nothing and a lone peak costs little, so both wash and birdsong need no table of odds.
 
+import masks
 import ./codes { Reader, Writer }
 import ./mdct { frame_size }
 
@@ -52,7 +53,10 @@ inline fn add_pairs(children: [u32], edit parents: [u32]) {
 pub simd fn Pulses.bit_count(self) -> Int {
   var bits = u32(total_width_bits + @sums[1].bit_width())
   for node in 1..frame_size { bits += codes.width(@sums[2 * node], @sums[node]) }
-  for bin in 0..frame_size { bits += min(@sums[frame_size + bin], 1) }
+  for group in 0..group_count {
+    bits += u32(occupied(@sums, frame_size + 32 * group).count_ones())
+  }
+
   bits
 }
 
@@ -63,8 +67,10 @@ pub simd fn Pulses.write(self, spectrum: Spectrum, edit writer: Writer) {
   writer.put(total, total.bit_width())
 
   for node in 1..frame_size { codes.put_up_to(edit writer, @sums[2 * node], @sums[node]) }
-  for bin in 0..frame_size {
-    writer.put(Int(spectrum[bin] < 0.0), min(@sums[frame_size + bin], 1))
+  for group in 0..group_count {
+    bins = occupied(@sums, frame_size + 32 * group)
+    negatives = masks.bitmask_x32(k => spectrum[32 * group + k] < 0.0)
+    writer.put(gather_bits(negatives, bins), bins.count_ones())
   }
 }
 
@@ -73,14 +79,54 @@ pub simd fn read(edit reader: Reader, edit spectrum: Spectrum) {
   var sums: Sums = [0; 2 * frame_size]
   sums[1] = reader.bits(reader.bits(total_width_bits))
 
-  for node in 1..frame_size {
-    lower = reader.up_to(sums[node])
-    (sums[2 * node], sums[2 * node + 1]) = (lower, sums[node] - lower)
+  for node in 1..32 { split(edit sums, node, edit reader) }
+
+  // Lower down, many nodes are empty, and only the others are visited.
+  for first in 32..frame_size by 32 {
+    var nodes = occupied(sums, first)
+    while nodes != 0 {
+      split(edit sums, first + nodes.trailing_zeros(), edit reader)
+      nodes &= nodes - 1
+    }
   }
 
-  for bin in 0..frame_size {
-    count = sums[frame_size + bin]
-    sign = 1 - 2 * Int(reader.bits(min(count, 1)))
-    spectrum[bin] = F32(sign * count)
+  for bin in 0..frame_size { spectrum[bin] = F32(i32.wrap(sums[frame_size + bin])) }
+  for group in 0..group_count {
+    var bins = occupied(sums, frame_size + 32 * group)
+    var signs = reader.bits(bins.count_ones())
+    while bins != 0 {
+      spectrum[32 * group + bins.trailing_zeros()] *= sign_factors[signs & 1]
+      signs >>= 1
+      bins &= bins - 1
+    }
   }
+}
+
+inline fn split(edit sums: Sums, node: Int, edit reader: Reader) {
+  total = sums[node]
+  lower = reader.up_to(total)
+  (sums[2 * node], sums[2 * node + 1]) = (lower, total - lower)
+}
+
+// Signs are handled in groups of 32 bins, and only a bin with pulses has one.
+const group_count = frame_size / 32
+const sign_factors: [F32; 2] = [1.0, -1.0]
+
+// Returns a bit for each of 32 nodes that has pulses.
+inline fn occupied(sums: Sums, first: Int) -> u32 {
+  require 0 <= first <= sums.size - 32
+
+  masks.bitmask_x32(k => sums[first + k] != 0)
+}
+
+// Returns the bits of a word that are under a mask, moved together at the low end.
+inline fn gather_bits(word: u32, mask: u32) -> u32 {
+  var gathered: u32 = 0, rest = mask, place: u32 = 1
+  while rest != 0 {
+    gathered |= place *% ((word >> rest.trailing_zeros()) & 1)
+    place <<%= 1
+    rest &= rest - 1
+  }
+
+  gathered
 }
