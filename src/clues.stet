@@ -65,7 +65,20 @@ fn cut_for(clues: Clues, allowance: Allowance) -> Cut {
   max_cut
 }
 
+// A band that's more spread never has a finer direction, and the sharpest beats pure wash.
+spec fn favors_sharp_bands(clues: Clues) -> Bool {
+  every a in clues {
+    every b in clues {
+      (if a.spread >= b.spread { a.precision <= b.precision })
+        and (if a.spread == 0 and b.spread == max_spread { a.precision > b.precision })
+    }
+  }
+}
+
 fn set_precisions(edit clues: Clues, allowance: Allowance) {
+  claim favors_sharp_bands(clues)
+  claim every band in 0..band_count { clues[band].spread == (old clues)[band].spread }
+
   cut = cut_for(clues, allowance)
   for band in 0..band_count {
     clues[band].precision = precision_for(clues[band].spread, cut)
@@ -74,6 +87,22 @@ fn set_precisions(edit clues: Clues, allowance: Allowance) {
 
 // Rounds each band's diffuseness, and chooses how precisely to store its direction.
 pub fn choose(estimates: Estimates, levels: Levels, allowance: Allowance) -> Clues {
+  claim favors_sharp_bands(result)
+
+  // However small the frame, a band that's mostly direct sound keeps its direction.
+  claim every band in 0..band_count {
+    if levels[band] > 0 and estimates[band].diffuseness <= 0.5 { result[band].precision > 0 }
+  }
+
+  // The rule also holds for the diffuseness that was measured, before it was rounded.
+  claim every a in 0..band_count {
+    every b in 0..band_count {
+      if levels[b] > 0 and estimates[a].diffuseness >= estimates[b].diffuseness {
+        result[a].precision <= result[b].precision
+      }
+    }
+  }
+
   var clues = [no_clue; band_count]
   for band, estimate in estimates {
     if levels[band] == 0 { continue }
@@ -96,6 +125,8 @@ pub fn write(clues: Clues, levels: Levels, edit writer: Writer) {
 }
 
 pub fn read(edit reader: Reader, levels: Levels, allowance: Allowance) -> Clues {
+  claim favors_sharp_bands(result)
+
   var clues = [no_clue; band_count]
   for band, level in levels {
     if level > 0 { clues[band].spread = reader.bits(spread_bits) }
