@@ -38,7 +38,7 @@ pub fn measure_levels(spectrum: Spectrum) -> Levels {
     (start, end) = bins(band)
     power = math.dot(spectrum[start..end], spectrum[start..end]) / F32(end - start)
 
-    // Anything below level 1 is silence. The encoder's limit on samples keeps to the top level.
+    // Anything below level 1 is silence. The loudest samples allowed reach about the top level.
     levels[band] = (2.0 * power.log2() + F32(unit_level) + 0.5).to_int_clamped(0, max_level)
   }
 
@@ -53,8 +53,12 @@ const largest_fall = 4
 pub const max_levels_bits = band_count * (1 + level_bits)
 
 pub fn write_levels(levels: Levels, edit writer: Writer) {
+  claim writer.position() <= (old writer).position() + max_levels_bits
+
   var previous: Level = 0
-  for level in levels {
+  for band, level in levels {
+    invariant writer.position() <= (old writer).position() + band * (1 + level_bits)
+
     difference = (level - previous + largest_fall) & max_level
     if difference < 1 << difference_bits {
       writer.put(2 * difference + 1, 1 + difference_bits)

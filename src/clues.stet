@@ -58,6 +58,8 @@ fn direction_bits(clues: Clues, cut: Cut) -> Int {
 
 // Directions get up to a quarter of the frame, and the rest is kept for the sound.
 fn cut_for(clues: Clues, allowance: Allowance) -> Cut {
+  claim direction_bits(clues, result) <= allowance / 4
+
   for cut in 0..max_cut {
     if direction_bits(clues, cut) <= allowance / 4 { return cut }
   }
@@ -75,7 +77,12 @@ spec fn favors_sharp_bands(clues: Clues) -> Bool {
   }
 }
 
+pub spec fn most_direction_bits(clues: [Clue]) -> Int {
+  clues.sum(clue => directions.max_bits(clue.precision))
+}
+
 fn set_precisions(edit clues: Clues, allowance: Allowance) {
+  claim most_direction_bits(clues) <= allowance / 4
   claim favors_sharp_bands(clues)
   claim every band in 0..band_count { clues[band].spread == (old clues)[band].spread }
 
@@ -87,6 +94,7 @@ fn set_precisions(edit clues: Clues, allowance: Allowance) {
 
 // Rounds each band's diffuseness, and chooses how precisely to store its direction.
 pub fn choose(estimates: Estimates, levels: Levels, allowance: Allowance) -> Clues {
+  claim most_direction_bits(result) <= allowance / 4
   claim favors_sharp_bands(result)
 
   // However small the frame, a band that's mostly direct sound keeps its direction.
@@ -115,7 +123,12 @@ pub fn choose(estimates: Estimates, levels: Levels, allowance: Allowance) -> Clu
 }
 
 pub fn write(clues: Clues, levels: Levels, edit writer: Writer) {
+  claim writer.position()
+    <= (old writer).position() + band_count * spread_bits + most_direction_bits(clues)
+
   for band, clue in clues {
+    invariant writer.position() <= (old writer).position() + band * spread_bits
+
     if levels[band] > 0 { writer.put(clue.spread, spread_bits) }
   }
 

@@ -30,6 +30,8 @@ pub table max_bits(precision: Precision) -> Int {
 
 // Writes the grid's point for a vector of any length. A zero vector counts as straight ahead.
 pub fn write(direction: Vector, precision: Precision, edit writer: Writer) {
+  claim writer.position() <= (old writer).position() + max_bits(precision)
+
   if precision == 0 { return }
   radius = radii[precision - 1]
   codes.put_up_to(edit writer, u32(index_of(snap(direction, radius), radius)), last_index(radius))

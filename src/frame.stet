@@ -16,6 +16,10 @@ pub fn byte_size(allowance: Allowance) -> Size { allowance / 8 }
 
 // Appends a frame with the given pressure spectrum.
 pub fn write(spectrum: Spectrum, estimates: Estimates, allowance: Allowance, edit out: List<u8>) {
+  // Nothing is cut off to make this true: the frame is only ever padded.
+  claim out.size == old out.size + byte_size(allowance)
+  claim 8 * (out.size - old out.size) <= allowance
+
   end = out.size + byte_size(allowance)
   var writer = Writer.append_to(replace(edit out, []))
 
@@ -25,7 +29,7 @@ pub fn write(spectrum: Spectrum, estimates: Estimates, allowance: Allowance, edi
   mono.write(spectrum, levels, 8 * (end - writer.out.size) - writer.pending, edit writer)
 
   out = writer.finish()
-  out.grow_by(end - out.size, 0)
+  out.grow_to(end, 0)
 }
 
 pub data Frame { levels: Levels, clues: Clues, spectrum: Spectrum }

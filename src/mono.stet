@@ -29,7 +29,8 @@ const extra_gain: [Gain; band_count] = [
 
 // Writes a spectrum that has the given levels, in at most `room` bits.
 pub simd fn write(spectrum: Spectrum, levels: Levels, room: Int, edit writer: Writer) {
-  require room >= min_bits
+  proved require room >= min_bits
+  claim writer.position() <= (old writer).position() + room
 
   var weighted = pulses.silent_spectrum
   for band, level in levels {
@@ -43,6 +44,8 @@ pub simd fn write(spectrum: Spectrum, levels: Levels, room: Int, edit writer: Wr
   var best = Pulses(), trial = Pulses(), low = 0, gain: Gain = max_gain
   loudest = loudest_level(levels)
   while low < gain {
+    invariant gain_bits + best.size_in_bits() <= room
+
     middle = (low + gain) / 2
     trial.round(weighted, 1.0 / frame_step(loudest, middle))
     if gain_bits + trial.bit_count() <= room {

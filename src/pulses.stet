@@ -28,7 +28,14 @@ type Sums = [u32; 2 * frame_size]
 
 pub type Pulses { sums: Sums = [0; 2 * frame_size] }
 
-pub fn Pulses.new() -> Pulses { Pulses {} }
+pub fn Pulses.new() -> Pulses {
+  claim result.size_in_bits() == empty_bits
+
+  empty = Pulses {}
+  prove every node in 1..frame_size + 1 { split_bits(empty.sums, node) == 0 }
+  prove every group in 0..group_count + 1 { sign_bits(empty.sums, group) == 0 }
+  empty
+}
 
 // Rounds each bin times `scale`. It leans toward zero, which saves more bits than it adds noise.
 pub simd fn Pulses.round(edit self, spectrum: Spectrum, scale: F32) {
@@ -49,11 +56,38 @@ inline fn add_pairs(children: [u32], edit parents: [u32]) {
   for i in 0..parents.size { parents[i] = children[2 * i] +% children[2 * i + 1] }
 }
 
-// Returns how many bits `write` takes.
+// How many bits `write` takes.
+pub spec fn Pulses.size_in_bits(self) -> Int {
+  total_bits(@sums) + split_bits(@sums, frame_size) + sign_bits(@sums, group_count)
+}
+
+spec fn total_bits(sums: Sums) -> Int { total_width_bits + sums[1].bit_width() }
+
+// The bits of the nodes before `end`.
+spec fn split_bits(sums: Sums, end: Int) -> Int {
+  if not (1 < end <= frame_size) { return 0 }
+  split_bits(sums, end - 1) + codes.width(sums[2 * (end - 1)], sums[end - 1])
+}
+
+// The bits of the groups before `end`.
+spec fn sign_bits(sums: Sums, end: Int) -> Int {
+  if not (0 < end <= group_count) { return 0 }
+  sign_bits(sums, end - 1) + occupied(sums, frame_size + 32 * (end - 1)).count_ones()
+}
+
 pub simd fn Pulses.bit_count(self) -> Int {
+  claim result == @size_in_bits()
+
   var bits = u32(total_width_bits + @sums[1].bit_width())
-  for node in 1..frame_size { bits += codes.width(@sums[2 * node], @sums[node]) }
+  for node in 1..frame_size {
+    invariant bits == total_bits(@sums) + split_bits(@sums, node)
+
+    bits += codes.width(@sums[2 * node], @sums[node])
+  }
+
   for group in 0..group_count {
+    invariant bits == total_bits(@sums) + split_bits(@sums, frame_size) + sign_bits(@sums, group)
+
     bits += u32(occupied(@sums, frame_size + 32 * group).count_ones())
   }
 
@@ -62,12 +96,23 @@ pub simd fn Pulses.bit_count(self) -> Int {
 
 // Writes the pulses, with the signs of the spectrum that they were rounded from.
 pub simd fn Pulses.write(self, spectrum: Spectrum, edit writer: Writer) {
+  claim writer.position() == (old writer).position() + @size_in_bits()
+
   total = @sums[1]
   writer.put(total.bit_width(), total_width_bits)
   writer.put(total, total.bit_width())
 
-  for node in 1..frame_size { codes.put_up_to(edit writer, @sums[2 * node], @sums[node]) }
+  spec splits_start = writer.position()
+  for node in 1..frame_size {
+    invariant writer.position() == splits_start + split_bits(@sums, node)
+
+    codes.put_up_to(edit writer, @sums[2 * node], @sums[node])
+  }
+
+  spec signs_start = writer.position()
   for group in 0..group_count {
+    invariant writer.position() == signs_start + sign_bits(@sums, group)
+
     bins = occupied(@sums, frame_size + 32 * group)
     negatives = masks.bitmask_x32(k => spectrum[32 * group + k] < 0.0)
     writer.put(gather_bits(negatives, bins), bins.count_ones())
