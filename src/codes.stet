@@ -25,7 +25,8 @@ pub inline fn put_up_to(edit writer: Writer, value: u32, top: u32) {
 }
 
 // Reads a frame as if endless zeros came after it.
-pub type Reader { bytes: [u8], pub readonly position: Size = 0 }
+pub type Reader { bytes: [u8], pub readonly position: Int = 0 }
+  where 0 <= position <= 8 * bytes.size
 
 pub inline fn Reader.new(bytes: [u8]) -> Reader { Reader { bytes } }
 
@@ -35,7 +36,7 @@ pub inline fn Reader.bits(edit self, n: Int) -> u32 {
   claim Int(result) < 1 << n
 
   value = @peek() & u32((u64(1) << n) - 1)
-  @position += n
+  @skip(n)
   value
 }
 
@@ -48,8 +49,15 @@ pub inline fn Reader.up_to(edit self, top: u32) -> u32 {
   next = @peek()
   low = next & (highest_bit - 1)
   is_long = u32(Int((low | highest_bit) <= top))
-  @position += highest + is_long
+  @skip(highest + is_long)
   low | (next & (is_long << highest))
+}
+
+// The zeros past the end are all alike, so there's no need to count them.
+inline fn Reader.skip(edit self, n: Int) {
+  require 0 <= n <= 32
+
+  @position = min(@position + n, 8 * @bytes.size)
 }
 
 inline fn Reader.peek(self) -> u32 { u32.wrap(low_bits.peek_at(@bytes, @position)) }

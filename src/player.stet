@@ -15,9 +15,13 @@ pub type Player {
   renderer: Renderer = Renderer(),
   rendered: Stereo = [0.0; 2 * frame_size],  // What the frame before next_frame gave.
 } where position <= header.length
+  claim @header.offset_of(@header.frame_count()) <= @bytes.size
 
 // Checks a recording, and keeps it to play from.
 pub fn Player.open(take recording: List<u8>) -> Player fails Damaged {
+  claim never panics
+  claim if succeeds { result.position == 0 }
+
   header = container.check(recording)
   Player { bytes: recording, header }
 }
@@ -31,6 +35,15 @@ pub fn Player.sample_rate(self) -> SampleRate { @header.sample_rate }
 // A new angle fades in over the next whole frame of 1,024 pairs.
 pub fn Player.play(edit self, head: Head, edit out: [F32]) -> Size {
   require out.size % 2 == 0
+
+  // Nothing here depends on the head.
+  claim result == min(out.size / 2, old @length() - old @position)
+  claim @position == old @position + result and @length() == old @length()
+
+  claim never allocates
+  claim never frees
+  claim never panics
+  claim terminates
 
   count = min(out.size / 2, @length() - @position)
   var done: Size = 0
@@ -52,6 +65,9 @@ pub fn Player.play(edit self, head: Head, edit out: [F32]) -> Size {
 // Moves to any position up to the length. To loop a recording, seek to 0 when it ends.
 pub fn Player.seek(edit self, position: Size) {
   require position <= @length()
+  claim @position == position and @length() == old @length()
+  claim never allocates
+  claim never panics
 
   @position = position
   @renderer = Renderer()
