@@ -25,6 +25,8 @@ pub type Player = player.Player
 // use an Encoder.
 pub fn encode(samples: [F32], sample_rate: SampleRate, options: Options = Options {}) -> List<u8>
     fails BadSamples {
+  claim if succeeds { container.has_length(result, samples.size / 4) }
+
   var whole = Encoder(sample_rate, options)
   whole.push(samples)
   whole.finish()

@@ -43,9 +43,14 @@ pub fn Header.offset_of(self, index: Size) -> Int {
   header_size + index * frame.byte_size(@allowance)
 }
 
+pub spec fn has_length(bytes: [u8], length: Int) -> Bool {
+  bytes.size >= header_size and bytes.load_le64(10) == length
+}
+
 // Fills in the space that was left for the header, and adds the checksum.
 pub fn seal(header: Header, edit bytes: List<u8>) {
   require bytes.size >= header_size
+  claim bytes.size == old bytes.size + checksum_size and has_length(bytes, header.length)
 
   bytes[..4].copy_from(magic)
   bytes.store_le16(4, u16(header.allowance))
@@ -57,6 +62,7 @@ pub fn seal(header: Header, edit bytes: List<u8>) {
 // Checks a whole recording, and returns its header.
 pub fn check(bytes: [u8]) -> Header fails Damaged {
   claim if succeeds { result.offset_of(result.frame_count()) <= bytes.size }
+  claim if succeeds { has_length(bytes, result.length) }
 
   if not bytes.starts_with(magic) { fail :not_a_recording }
   if bytes.size < header_size { fail :wrong_size }

@@ -41,8 +41,14 @@ pub unique type Encoder {
   later: Block,  // The frame that's being filled.
   out: List<u8>,
 }
+  claim @out.size >= container.header_size
+
+// How many samples of each channel it has been given.
+pub fn Encoder.length(self) -> Size { @header.length }
 
 pub fn Encoder.new(sample_rate: SampleRate, options: Options = Options {}) -> Encoder {
+  claim result.length() == 0
+
   Encoder {
     header: Header { allowance: options.allowance, sample_rate, length: 0 },
     layout: options.layout,
@@ -55,11 +61,21 @@ pub fn Encoder.new(sample_rate: SampleRate, options: Options = Options {}) -> En
 
 // Adds samples, with the four channels interleaved. If it fails, it has added none of them.
 pub fn Encoder.push(edit self, samples: [F32]) fails BadSamples {
+  claim succeeds == (samples.size % 4 == 0 and samples.all(sample => sample.abs() <= 16.0))
+  claim if succeeds {
+    @length() == old @length() + samples.size / 4
+  } else {
+    identical(self, old self)
+  }
+
   if samples.size % 4 != 0 { fail :not_four_channels }
   if find_out_of_range(samples) is some(index) { fail :out_of_range(index) }
 
   var rest = samples
   while not rest.is_empty() {
+    invariant rest.size % 4 == 0 and 4 * @length() + rest.size == 4 * old @length() + samples.size
+    decreases rest.size
+
     filled = @header.length % frame_size
     count = min(rest.size / 4, frame_size - filled)
     copy_as_ambix(rest[..4 * count], @layout, edit @later[filled..filled + count])
@@ -71,6 +87,8 @@ pub fn Encoder.push(edit self, samples: [F32]) fails BadSamples {
 
 // Returns the recording.
 pub fn Encoder.finish(take self) -> List<u8> {
+  claim container.has_length(result, old @length())
+
   filled = @header.length % frame_size
   if filled > 0 {
     @later[filled..].fill(mdct.silent_row)

@@ -20,7 +20,9 @@ pub type Player {
 // Checks a recording, and keeps it to play from.
 pub fn Player.open(take recording: List<u8>) -> Player fails Damaged {
   claim never panics
-  claim if succeeds { result.position == 0 }
+  claim if succeeds {
+    result.position == 0 and container.has_length(old recording, result.length())
+  }
 
   header = container.check(recording)
   Player { bytes: recording, header }

@@ -21,6 +21,11 @@ pub fn Renderer.new() -> Renderer { Renderer {} }
 // Gives the samples that this frame shares with the one before it. If the head has turned between
 // them, their overlap fades from one angle to the other.
 pub simd fn Renderer.render(edit self, frame: Frame, left_ear: Vector, edit out: Stereo) {
+  claim @was_silent == frame.is_silent()
+  claim if frame.is_silent() and old @was_silent {
+    every sample in out { sample == 0.0 }
+  }
+
   is_silent = frame.is_silent()
   if is_silent and @was_silent {
     out.fill(0.0)
