@@ -46,7 +46,7 @@ const no_clue = Clue {
 // How many precisions every band gives up, so that a frame's directions fit their share of it.
 type Cut = Int where 0 <= it <= max_cut
 
-const max_cut = max_precision - 2
+const max_cut = 6  // This is enough for the smallest frame, even if every band is sharp.
 
 fn precision_for(spread: Spread, cut: Cut) -> Precision {
   if spread == max_spread { 0 } else { max(max_precision - spread - cut, 1) }
