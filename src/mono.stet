@@ -44,6 +44,7 @@ pub simd fn write(spectrum: Spectrum, levels: Levels, room: Int, edit writer: Wr
   var best = Pulses(), trial = Pulses(), low = 0, gain: Gain = max_gain
   loudest = loudest_level(levels)
   while low < gain {
+    // Only a trial that fits is ever kept.
     invariant gain_bits + best.size_in_bits() <= room
 
     middle = (low + gain) / 2

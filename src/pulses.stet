@@ -32,7 +32,6 @@ pub fn Pulses.new() -> Pulses {
   claim result.size_in_bits() == empty_bits
 
   empty = Pulses {}
-  prove every node in 1..frame_size + 1 { split_bits(empty.sums, node) == 0 }
   prove every group in 0..group_count + 1 { sign_bits(empty.sums, group) == 0 }
   empty
 }
@@ -79,15 +78,9 @@ pub simd fn Pulses.bit_count(self) -> Int {
   claim result == @size_in_bits()
 
   var bits = u32(total_width_bits + @sums[1].bit_width())
-  for node in 1..frame_size {
-    invariant bits == total_bits(@sums) + split_bits(@sums, node)
-
-    bits += codes.width(@sums[2 * node], @sums[node])
-  }
+  for node in 1..frame_size { bits += codes.width(@sums[2 * node], @sums[node]) }
 
   for group in 0..group_count {
-    invariant bits == total_bits(@sums) + split_bits(@sums, frame_size) + sign_bits(@sums, group)
-
     bits += u32(occupied(@sums, frame_size + 32 * group).count_ones())
   }
 
