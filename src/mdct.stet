@@ -3,7 +3,6 @@
 // Each frame's spectrum covers that frame and the one before it. The transform keeps energy, and
 // adding up the overlapping halves of its inverse gives back the samples.
 
-import hint
 import math { pi, tau }
 
 // The number of samples in a frame, and of bins in its spectrum.
@@ -120,11 +119,9 @@ simd fn cosine_transform(edit block: Block) {
   }
 }
 
-// This isn't inlined, or it would be unrolled into more code than the processor's cache holds.
+// The three passes share this code. Unrolled, they'd be more than the processor's cache holds.
 simd fn fft_pass(edit points: [Complex; half], stride: Int) {
   require 1 <= stride <= 64
-
-  hint.no_inline()
 
   groups = 64 / stride
   for group in 0..groups {
