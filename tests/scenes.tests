@@ -30,6 +30,8 @@ pub fn wash(length: Size) -> List<F32> {
   })
 }
 
+pub fn mix(a: [F32], b: [F32]) -> List<F32> { List.filled_by(a.size, i => a[i] + b[i]) }
+
 pub fn open(samples: [F32], options: Options = Options {}) -> Player {
   Player.open(dirac.encode(samples, 48_000, options))
 }
@@ -50,6 +52,11 @@ pub fn energy(sound: [F32]) -> F32 { math.dot(sound, sound) }
 // How much more energy one sound has than another.
 pub fn decibels(sound: [F32], other: [F32]) -> F32 {
   10.0 * (energy(sound) / energy(other)).log10()
+}
+
+pub fn correlation(stereo: [F32]) -> F32 {
+  (left, right) = ears(stereo)
+  math.dot(left, right) / (energy(left) * energy(right)).sqrt()
 }
 
 pub fn difference(a: [F32], b: [F32]) -> List<F32> { List.filled_by(a.size, i => a[i] - b[i]) }

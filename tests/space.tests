@@ -2,21 +2,16 @@
 
 import dirac { Head, Options }
 import math { pi }
-import ./scenes { decibels, difference, ears, energy, noise, open, place, play_rest, tone, wash }
+import ./scenes {
+  correlation, decibels, difference, ears, energy, mix, noise, open, place, play_rest, tone, wash,
+}
 
 const length = 8_000
-
-fn mix(a: [F32], b: [F32]) -> List<F32> { List.filled_by(a.size, i => a[i] + b[i]) }
 
 // How far to the left a listener would place a sound, in degrees, by the law of panning.
 fn heard_angle(stereo: [F32]) -> F32 {
   (left, right) = ears(stereo)
   2.0 * energy(left).sqrt().atan2(energy(right).sqrt()).to_degrees() - 90.0
-}
-
-fn correlation(stereo: [F32]) -> F32 {
-  (left, right) = ears(stereo)
-  math.dot(left, right) / (energy(left) * energy(right)).sqrt()
 }
 
 test "a source stays where it was, and as loud, as the head turns" {
