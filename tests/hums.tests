@@ -1,9 +1,13 @@
 // Where a steady tone is heard when there's wash in its band.
 
 import dirac { Head, Options, Player }
-import math { tau }
+import math { pi, tau }
 import random
-import ./scenes { correlation, decibels, ears, energy, mix, open, place, play_rest }
+import /src/bands
+import /src/container
+import /src/frame
+import /src/mdct
+import ./scenes { correlation, decibels, difference, ears, energy, mix, open, place, play_rest }
 
 const length = 4 * 48_000
 const amplitude = 0.15
@@ -118,4 +122,187 @@ const saved_hum: [u8] = embed "hum.dirac"
 
 test "a hum that was saved earlier is centered" {
   expect_centered_and_whole(hum_in(play_rest(Player.open(copy saved_hum)), 60.0))
+}
+
+// The rest of these tests are of any tone with at least half of its band's power.
+
+type Hertz = Int where 20 <= it <= 20_000
+type Percent = Int where 50 <= it <= 99
+type Degrees = Int where -180 <= it <= 180
+type Aside = Int where 0 <= it <= 90
+type AmpleAllowance = Int where 2_048 <= it <= 16_384
+
+const hertz_per_bin = 48_000.0 / 2_048.0
+
+// Returns the amplitude that gives a tone this share of its band's power, over the rumble.
+fn peak_for_share(hertz: F64, percent: Percent) -> F64 {
+  var band = 0, power = 0.0
+  while F64(bands.bins(band).1) * hertz_per_bin <= hertz { band += 1 }
+
+  (start, end) = bands.bins(band)
+  for bin in start..end {
+    cosine = (pi * (F64(bin) + 0.5) / 1_024.0).cos()
+    damping = 1.0 - 2.0 * rumble_decay * cosine + rumble_decay.powi(2)
+    power += rumble_deviation.powi(2) / damping / 1_024.0
+  }
+
+  (2.0 * power * F64(percent) / F64(100 - percent)).sqrt()
+}
+
+data Pose { yaw: Degrees, pitch: Degrees, roll: Degrees }
+
+fn Pose.head(self) -> Head {
+  Head {
+    yaw: F64(@yaw).to_radians(),
+    pitch: F64(@pitch).to_radians(),
+    roll: F64(@roll).to_radians(),
+  }
+}
+
+// Turns a scene along with the head, so that what was on the left is at the left ear.
+fn turn(take samples: List<F32>, head: Head) -> List<F32> {
+  (left, up, front) = (1, 2, 3)
+  for (from, to, angle) in [
+    (left, up, head.roll),
+    (front, up, head.pitch),
+    (front, left, head.yaw),
+  ] {
+    (cosine, sine_part) = (F32(angle.cos()), F32(angle.sin()))
+    for row in 0..samples.size by 4 {
+      (a, b) = (samples[row + from], samples[row + to])
+      samples[row + from] = a * cosine - b * sine_part
+      samples[row + to] = a * sine_part + b * cosine
+    }
+  }
+
+  samples
+}
+
+// Returns a recording's one channel in both ears, at half its power and with no wash.
+fn play_plainly(recording: [u8]) -> List<F32> {
+  header = container.check(recording)
+  var stereo = List<F32>(), overlap = mdct.no_overlap
+  for index in 0..header.frame_count() {
+    bytes = recording[header.offset_of(index)..header.offset_of(index + 1)]
+    var block = mdct.silent_block
+    for bin, value in frame.read(bytes, header.allowance).spectrum {
+      block[bin] = [value / F32(2).sqrt(); 4]
+    }
+
+    mdct.inverse(edit block, edit overlap)
+    if index == 0 { continue }
+    for row in block { stereo.extend(row[..2]) }
+  }
+
+  stereo
+}
+
+// Checks that in each half second, each ear gets all that the recording has of a centered tone.
+fn expect_unwavering(stereo: [F32], recording: [u8], hertz: F64) {
+  plain = play_plainly(recording)
+  for start in 0..stereo.size by 48_000 {
+    hum = hum_in(stereo[start..start + 48_000], hertz)
+    wanted = hum_in(plain[start..start + 48_000], hertz)
+    expect gain_in_decibels(hum.left, wanted.left).is_near(0.0, 1.5)
+    expect gain_in_decibels(hum.right, wanted.right).is_near(0.0, 1.5)
+  }
+}
+
+test "a tone that's as near to one ear as the other is centered and steady" (
+  whole_hertz: Hertz,
+  share: Percent,
+  elevation: Degrees,
+  pose: Pose,
+  allowance: AmpleAllowance,
+  seed: u16,
+) {
+  set_time_limit(120s)
+  hertz = F64(whole_hertz)
+  tone = sine(hertz, peak_for_share(hertz, share))
+  samples = mix(place(tone, 0.0, F64(elevation)), rumble(seed))
+  recording = dirac.encode(turn(samples, pose.head()), 48_000, Options { allowance })
+  stereo = play_rest(Player.open(recording), pose.head())
+  expect_centered(hum_in(stereo, hertz))
+  expect_unwavering(stereo, recording, hertz)
+}
+
+// The rumble is mirrored with the tone. Otherwise the two recordings would differ by chance.
+test "a tone and its mirror image are equally far out, and no farther than they are" (
+  whole_hertz: Hertz,
+  share: Percent,
+  azimuth: Aside,
+  pose: Pose,
+  allowance: AmpleAllowance,
+  seed: u16,
+) {
+  set_time_limit(120s)
+  hertz = F64(whole_hertz)
+  samples = mix(place(sine(hertz, peak_for_share(hertz, share)), F64(azimuth)), rumble(seed))
+  mirrored = List.filled_by(samples.size, i => if i % 4 == 1 { -samples[i] } else { samples[i] })
+
+  heard_at = [samples, mirrored].map(scene => {
+    player = open(turn(scene, pose.head()), Options { allowance })
+    hum_in(play_rest(player, pose.head()), hertz).degrees_left()
+  })
+
+  (left, right) = (heard_at[0], -heard_at[1])
+  expect left.is_near(right, 5.0)
+
+  // Wash that's as strong as the tone may draw it more than halfway in, but not to the middle.
+  for heard in [left, right] { expect F64(azimuth) / 4.0 - 5.0 < heard < F64(azimuth) + 5.0 }
+}
+
+// The narrowest bands are the hardest, and on these frequencies a tone's bins repeat exactly.
+test "the weakest tone is centered in the middle of a bin, between two and between bands" {
+  hertz = F64(each(2..=33)) * hertz_per_bin / 2.0
+  samples = mix(place(sine(hertz, peak_for_share(hertz, 50)), 0.0), rumble())
+  expect_centered(hum_in(play_rest(open(samples)), hertz))
+}
+
+test "each of a hum's harmonics is centered" {
+  var samples = rumble()
+  for hertz in 60..=480 by 60 { samples = mix(samples, place(sine(F64(hertz), 0.1), 0.0)) }
+  stereo = play_rest(open(samples))
+  for hertz in 60..=480 by 60 { expect_centered(hum_in(stereo, F64(hertz))) }
+}
+
+test "a hum is centered from when it's switched on until it's switched off" {
+  (on, off) = (each(0, 50_000, 57_000), 150_000)
+  var sound = sine(60.0)
+  sound[..on].fill(0.0)
+  sound[off..].fill(0.0)
+
+  stereo = play_rest(open(mix(place(sound, 0.0), rumble())))
+  for start in on..off - 12_000 by 6_000 {
+    expect_centered(hum_in(stereo[2 * start..2 * (start + 12_000)], 60.0))
+  }
+}
+
+test "a hum is centered straight after a seek, as it would have been without one" {
+  var player = open(hum_over_rumble(60.0, 0.0))
+  position = each(0, 20_000, 100_000, 180_000)
+  expected = play_rest(player)[2 * position..]
+
+  var skipped = List.filled(2 * each(0, 110_000, length), F32(0))
+  _ = player.play(Head {}, edit skipped)
+  player.seek(position)
+  actual = play_rest(player)
+  expect_centered(hum_in(actual[..2 * 12_000], 60.0))
+  expect decibels(expected, difference(actual, expected)) > 50.0
+}
+
+test "the rumble around a hum is still wide" {
+  hum = sine(each(60.0, 220.0, 1_000.0))
+  stereo = play_rest(open(mix(place(hum, 0.0), rumble())))
+  rest = List.filled_by(stereo.size, i => stereo[i] - hum[i / 2] / F32(2).sqrt())
+  expect correlation(rest).abs() < 0.25
+}
+
+test "a tone in the top band, where compression is coarsest, is centered and steady" {
+  (hertz, share) = each((18_492.0, 65), (18_711.0, 50))
+  samples = mix(place(sine(hertz, peak_for_share(hertz, share)), 0.0), rumble())
+  recording = dirac.encode(samples, 48_000)
+  stereo = play_rest(Player.open(recording))
+  expect_centered(hum_in(stereo, hertz))
+  expect_unwavering(stereo, recording, hertz)
 }
