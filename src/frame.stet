@@ -51,3 +51,12 @@ pub fn read(bytes: [u8], allowance: Allowance) -> Frame {
   mono.read(edit reader, levels, crc.crc32c(0, bytes), edit frame.spectrum)
   frame
 }
+
+// Reads just each bin's pulses, with their sign. A bin that `read` fills with noise has none.
+pub fn read_pulses(bytes: [u8], allowance: Allowance) -> Spectrum {
+  var reader = Reader(bytes), counts = pulses.silent_spectrum
+  levels = bands.read_levels(edit reader)
+  _ = clues.read(edit reader, levels, allowance)
+  mono.read_pulses(edit reader, edit counts)
+  counts
+}

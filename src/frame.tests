@@ -42,3 +42,17 @@ test "any bytes read as a finite spectrum" (bytes: List<u8>, seed: u32, allowanc
     expect read(frame, allowance).spectrum.all(value => value.is_finite())
   }
 }
+
+test "a frame's pulses have the signs of its spectrum" {
+  (spectrum, allowance) = (hardest_spectrum(), each(512, 2_048, 16_384))
+  var out = List<u8>()
+  write(spectrum, all_sharp, allowance, edit out)
+
+  (counts, decoded) = (read_pulses(out, allowance), read(out, allowance).spectrum)
+  expect counts.any(count => count > 0.0) and counts.any(count => count < 0.0)
+  for bin, count in counts {
+    if count != 0.0 {
+      expect count * spectrum[bin] > 0.0 and count * decoded[bin] > 0.0
+    }
+  }
+}

@@ -81,6 +81,12 @@ pub simd fn read(edit reader: Reader, levels: Levels, seed: u32, edit spectrum: 
   }
 }
 
+// Reads just each bin's pulses, with their sign.
+pub fn read_pulses(edit reader: Reader, edit counts: Spectrum) {
+  _ = reader.bits(gain_bits)
+  pulses.read(edit reader, edit counts)
+}
+
 // Returns how much noise a band's empty bins need to bring it up to its level.
 inline fn noise_amplitude(counts: [F32], level: Level, step: F32) -> F32 {
   empty = counts.count(count => count == 0.0)
