@@ -5,6 +5,7 @@ import ./frame
 import ./mdct { frame_size }
 import ./renderer { Renderer, Stereo }
 import ./stereo { Head }
+import ./tones { Signs, Steadiness }
 
 // Lengths and positions count pairs of samples, one for each ear.
 pub type Player {
@@ -12,6 +13,9 @@ pub type Player {
   header: Header,
   pub readonly position: Size = 0,
   next_frame: Size = 0,
+  signs: Signs = Signs(),
+  signs_end: Size = 0,  // The frame after the last one in signs.
+  steadiness: Steadiness = tones.no_tones,
   renderer: Renderer = Renderer(),
   rendered: Stereo = [0.0; 2 * frame_size],  // What the frame before next_frame gave.
 } where position <= header.length
@@ -72,6 +76,8 @@ pub fn Player.seek(edit self, position: Size) {
   claim never panics
 
   @position = position
+  @signs = Signs()
+  @signs_end = 0
   @renderer = Renderer()
 
   // Starting a frame early gives the wash time to build up.
@@ -79,7 +85,28 @@ pub fn Player.seek(edit self, position: Size) {
 }
 
 fn Player.render_next(edit self, head: Head) {
-  bytes = @bytes[@header.offset_of(@next_frame)..@header.offset_of(@next_frame + 1)]
-  @renderer.render(frame.read(bytes, @header.allowance), stereo.left_ear(head), edit @rendered)
+  @find_tones()
+  next = frame.read(@frame_bytes(@next_frame), @header.allowance)
+  @renderer.render(next, @steadiness, stereo.left_ear(head), edit @rendered)
   @next_frame += 1
+}
+
+// Works out the next frame's steadiness, which is the same however the player got there.
+fn Player.find_tones(edit self) {
+  (start, end) = tones.frames_to_judge(@next_frame, @header.frame_count())
+  if end == @signs_end { return }
+
+  for index in max(start, @signs_end)..end {
+    counts = frame.read_pulses(@frame_bytes(index), @header.allowance)
+    @signs.push(counts)
+  }
+
+  @signs_end = end
+  @steadiness = @signs.steadiness()
+}
+
+fn Player.frame_bytes(self, index: Size) -> [u8] {
+  require index < @header.frame_count()
+
+  @bytes[@header.offset_of(index)..@header.offset_of(index + 1)]
 }

@@ -1,11 +1,13 @@
 // Turns frames into stereo, one after another.
 
+import math
 import ./bands
 import ./decorrelator { Decorrelator }
 import ./directions { Vector }
 import ./frame { Frame }
 import ./mdct { Overlap, Row, frame_size }
-import ./stereo
+import ./stereo { Gains }
+import ./tones { Steadiness }
 
 // A frame's samples, with left and right interleaved.
 pub type Stereo = [F32; 2 * frame_size]
@@ -20,7 +22,13 @@ pub fn Renderer.new() -> Renderer { Renderer {} }
 
 // Gives the samples that this frame shares with the one before it. If the head has turned between
 // them, their overlap fades from one angle to the other.
-pub simd fn Renderer.render(edit self, frame: Frame, left_ear: Vector, edit out: Stereo) {
+pub simd fn Renderer.render(
+  edit self,
+  frame: Frame,
+  steadiness: Steadiness,
+  left_ear: Vector,
+  edit out: Stereo,
+) {
   claim @was_silent == frame.is_silent()
   claim if frame.is_silent() and old @was_silent {
     every sample in out { sample == 0.0 }
@@ -36,10 +44,13 @@ pub simd fn Renderer.render(edit self, frame: Frame, left_ear: Vector, edit out:
   var block = mdct.silent_block
   for band, clue in frame.clues {
     gains = stereo.gains(clue.direction, clue.diffuseness(), left_ear)
-    row: Row = [gains.left, gains.right, gains.wash, 0.0]
     (start, end) = bands.bins(band)
+    for bin in start..end { block[bin] = pan(frame.spectrum[bin], gains) }
+
+    // Few bands have a tone, and the loop above is much faster without this test in it.
+    if math.sum(steadiness[start..end]) == 0.0 { continue }
     for bin in start..end {
-      for k in 0..4 { block[bin][k] = row[k] * frame.spectrum[bin] }
+      block[bin] = pan(frame.spectrum[bin], gains.for_steadiness(steadiness[bin]))
     }
   }
 
@@ -60,4 +71,10 @@ pub simd fn Renderer.render(edit self, frame: Frame, left_ear: Vector, edit out:
     out[2 * i] = block[i][0] + wash[i]
     out[2 * i + 1] = block[i][1] - wash[i]
   }
+}
+
+inline fn pan(value: F32, gains: Gains) -> Row {
+  var row: Row = [gains.left, gains.right, gains.wash, 0.0]
+  for k in 0..4 { row[k] *= value }
+  row
 }

@@ -40,3 +40,14 @@ pub fn gains(direction: Vector, diffuseness: F32, left_ear: Vector) -> Gains {
     wash: (1.0 - direct * direct).sqrt() / 2.0 * scale,
   }
 }
+
+// A steady tone's phase can't be scrambled, only shifted, so its wash would add to it in one ear
+// and take from it in the other. Each ear gets that power as more of the tone itself.
+pub inline fn Gains.for_steadiness(self, steadiness: F32) -> Gains {
+  moved = steadiness * @wash * @wash
+  Gains {
+    left: (@left * @left + moved).sqrt(),
+    right: (@right * @right + moved).sqrt(),
+    wash: @wash * (1.0 - steadiness).sqrt(),
+  }
+}

@@ -39,3 +39,21 @@ test "the ears get a panned source plus an even, unrelated wash" (degrees: i16, 
   )
   expect (left * right - wash * wash).is_near(direct * to_left * to_right, 1e-4)
 }
+
+test "a steady tone has no wash, and each ear keeps its power" (
+  head: Head,
+  percent: Percent,
+  steadiness: Percent,
+) {
+  usual = gains(ahead, F32(percent) / 100.0, left_ear(head))
+  expect usual.for_steadiness(1.0).wash == 0.0
+
+  Gains { left, right, wash } = usual.for_steadiness(F32(steadiness) / 100.0)
+  expect left.hypot(wash).is_near(usual.left.hypot(usual.wash), 1e-6)
+  expect right.hypot(wash).is_near(usual.right.hypot(usual.wash), 1e-6)
+}
+
+test "a lone source has the same gains whether or not it's a tone" (head: Head) {
+  usual = gains(ahead, 0.0, left_ear(head))
+  expect usual.for_steadiness(1.0) == usual
+}
