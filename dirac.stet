@@ -25,7 +25,14 @@ pub type Player = player.Player
 // use an Encoder.
 pub fn encode(samples: [F32], sample_rate: SampleRate, options: Options = Options {}) -> List<u8>
     fails BadSamples {
-  claim if succeeds { container.has_length(result, samples.size / 4) }
+  claim succeeds == (samples.size % 4 == 0 and samples.all(sample => sample.abs() <= 16.0))
+  claim if succeeds {
+    container.is_recording(result, container.Header {
+      allowance: options.allowance,
+      sample_rate,
+      length: samples.size / 4,
+    })
+  }
 
   var whole = Encoder(sample_rate, options)
   whole.push(samples)

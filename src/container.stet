@@ -43,14 +43,22 @@ pub fn Header.offset_of(self, index: Size) -> Int {
   header_size + index * frame.byte_size(@allowance)
 }
 
-pub spec fn has_length(bytes: [u8], length: Int) -> Bool {
-  bytes.size >= header_size and bytes.load_le64(10) == length
+// Whether the bytes are laid out as above, with this header.
+pub spec fn is_recording(bytes: [u8], header: Header) -> Bool {
+  end = 18 + ((header.length + 1_023) / 1_024 + 1) * (header.allowance / 8)
+  bytes.size == end + 4
+    and bytes.starts_with("DIR1")
+    and bytes.load_le16(4) == header.allowance
+    and bytes.load_le32(6) == header.sample_rate
+    and bytes.load_le64(10) == header.length
+    and bytes.load_le32(end) == crc.crc32c_of(0, bytes[..end])
 }
 
 // Fills in the space that was left for the header, and adds the checksum.
 pub fn seal(header: Header, edit bytes: List<u8>) {
   require bytes.size >= header_size
-  claim bytes.size == old bytes.size + checksum_size and has_length(bytes, header.length)
+  proved require bytes.size == header.offset_of(header.frame_count())
+  claim is_recording(bytes, header)
 
   bytes[..4].copy_from(magic)
   bytes.store_le16(4, u16(header.allowance))
@@ -62,7 +70,10 @@ pub fn seal(header: Header, edit bytes: List<u8>) {
 // Checks a whole recording, and returns its header.
 pub fn check(bytes: [u8]) -> Header fails Damaged {
   claim if succeeds { result.offset_of(result.frame_count()) <= bytes.size }
-  claim if succeeds { has_length(bytes, result.length) }
+  claim if succeeds { is_recording(bytes, result) }
+  claim every header: Header {
+    if is_recording(bytes, header) { succeeds and result == header }
+  }
 
   if not bytes.starts_with(magic) { fail :not_a_recording }
   if bytes.size < header_size { fail :wrong_size }
@@ -70,9 +81,9 @@ pub fn check(bytes: [u8]) -> Header fails Damaged {
   sample_rate = SampleRate.of(bytes.load_le32(6)) else fail :bad_header
   length = Size.of(bytes.load_le64(10)) else fail :bad_header
 
-  header = Header { allowance, sample_rate, length }
-  end = header.offset_of(header.frame_count())
+  found = Header { allowance, sample_rate, length }
+  end = found.offset_of(found.frame_count())
   if bytes.size != end + checksum_size { fail :wrong_size }
   if bytes.load_le32(end) != crc.crc32c(0, bytes[..end]) { fail :bad_checksum }
-  header
+  found
 }

@@ -41,13 +41,17 @@ pub unique type Encoder {
   later: Block,  // The frame that's being filled.
   out: List<u8>,
 }
-  claim @out.size >= container.header_size
+  // Each frame is written as soon as it's full.
+  claim @out.size == @header.offset_of(@header.length / frame_size)
 
 // How many samples of each channel it has been given.
 pub fn Encoder.length(self) -> Size { @header.length }
 
+// The header that the recording would have if it were finished now.
+pub spec fn header_of(encoder: Encoder) -> Header { encoder.header }
+
 pub fn Encoder.new(sample_rate: SampleRate, options: Options = Options {}) -> Encoder {
-  claim result.length() == 0
+  claim header_of(result) == Header { allowance: options.allowance, sample_rate, length: 0 }
 
   Encoder {
     header: Header { allowance: options.allowance, sample_rate, length: 0 },
@@ -64,6 +68,7 @@ pub fn Encoder.push(edit self, samples: [F32]) fails BadSamples {
   claim succeeds == (samples.size % 4 == 0 and samples.all(sample => sample.abs() <= 16.0))
   claim if succeeds {
     @length() == old @length() + samples.size / 4
+      and @header == Header { ..old @header, length: @length() }
   } else {
     identical(self, old self)
   }
@@ -73,7 +78,10 @@ pub fn Encoder.push(edit self, samples: [F32]) fails BadSamples {
 
   var rest = samples
   while not rest.is_empty() {
-    invariant rest.size % 4 == 0 and 4 * @length() + rest.size == 4 * old @length() + samples.size
+    invariant rest.size % 4 == 0
+    invariant 4 * @header.length + rest.size == 4 * old @header.length + samples.size
+    invariant @header == Header { ..old @header, length: @header.length }
+    invariant @out.size == @header.offset_of(@header.length / frame_size)
     decreases rest.size
 
     filled = @header.length % frame_size
@@ -81,34 +89,42 @@ pub fn Encoder.push(edit self, samples: [F32]) fails BadSamples {
     copy_as_ambix(rest[..4 * count], @layout, edit @later[filled..filled + count])
     rest = rest[4 * count..]
     @header.length += count
-    if filled + count == frame_size { @write_frame() }
+    if filled + count == frame_size {
+      write_frame(edit @earlier, @later, edit @analyzer, @header.allowance, edit @out)
+    }
   }
 }
 
 // Returns the recording.
 pub fn Encoder.finish(take self) -> List<u8> {
-  claim container.has_length(result, old @length())
+  claim container.is_recording(result, old @header)
 
   filled = @header.length % frame_size
   if filled > 0 {
     @later[filled..].fill(mdct.silent_row)
-    @write_frame()
+    write_frame(edit @earlier, @later, edit @analyzer, @header.allowance, edit @out)
   }
 
   // Every sample is in two frames, so the last ones need a frame of silence after them.
   @later = mdct.silent_block
-  @write_frame()
+  write_frame(edit @earlier, @later, edit @analyzer, @header.allowance, edit @out)
   container.seal(@header, edit @out)
   take @out
 }
 
-fn Encoder.write_frame(edit self) {
+fn write_frame(
+  edit earlier: Block,
+  later: Block,
+  edit analyzer: Analyzer,
+  allowance: Allowance,
+  edit out: List<u8>,
+) {
   var spectra = mdct.silent_block, pressure = pulses.silent_spectrum
-  mdct.forward(@earlier, @later, edit spectra)
-  @earlier = @later
+  mdct.forward(earlier, later, edit spectra)
+  earlier = later
 
   for bin in 0..frame_size { pressure[bin] = spectra[bin][0] }
-  frame.write(pressure, @analyzer.estimate(spectra), @header.allowance, edit @out)
+  frame.write(pressure, analyzer.estimate(spectra), allowance, edit out)
 }
 
 simd fn find_out_of_range(samples: [F32]) -> Size? {

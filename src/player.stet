@@ -25,7 +25,11 @@ pub type Player {
 pub fn Player.open(take recording: List<u8>) -> Player fails Damaged {
   claim never panics
   claim if succeeds {
-    result.position == 0 and container.has_length(old recording, result.length())
+    result.position == 0 and container.is_recording(old recording, result.header)
+  }
+
+  claim every wanted: Header {
+    if container.is_recording(old recording, wanted) { succeeds and result.header == wanted }
   }
 
   header = container.check(recording)
