@@ -34,6 +34,9 @@ pub fn encode(samples: [F32], sample_rate: SampleRate, options: Options = Option
     })
   }
 
+  claim never panics
+  claim terminates
+
   var whole = Encoder(sample_rate, options)
   whole.push(samples)
   whole.finish()

@@ -49,21 +49,34 @@ pub fn read(edit reader: Reader, precision: Precision) -> Vector {
 
 data Point { front: Int, left: Int, up: Int }
 
+spec fn Point.is_on_grid(self, radius: Int) -> Bool {
+  max(@front, -@front) + max(@left, -@left) + max(@up, -@up) == radius
+}
+
 // Returns the point that's nearest to where the direction meets the octahedron.
 fn snap(direction: Vector, radius: Radius) -> Point {
+  claim result.is_on_grid(radius)
+
   sizes = [direction.front.abs(), direction.left.abs(), direction.up.abs()]
   total = sizes[0] + sizes[1] + sizes[2]
   if total == 0.0 { return Point { front: radius, left: 0, up: 0 } }
 
   // Each part is rounded down, and the units that are left go to those that lost the most.
-  var whole = [0; 3], lost = [F32(0); 3]
+  var whole = [0; 3], lost = [F32(0); 3], used = 0
   for axis in 0..3 {
+    invariant whole[0] + whole[1] + whole[2] == used and used <= radius
+    invariant every k in 0..3 { whole[k] >= 0 and (k < axis or whole[k] == 0) }
+
     exact = sizes[axis] / total * F32(radius)
-    whole[axis] = exact.to_int_clamped(0, radius)
+    whole[axis] = exact.to_int_clamped(0, radius - used)
     lost[axis] = exact - F32(whole[axis])
+    used += whole[axis]
   }
 
-  for _ in whole.sum()..radius {
+  for unit in used..radius {
+    invariant whole[0] + whole[1] + whole[2] == unit
+    invariant whole[0] >= 0 and whole[1] >= 0 and whole[2] >= 0
+
     axis = if lost[0] >= max(lost[1], lost[2]) { 0 } else if lost[1] >= lost[2] { 1 } else { 2 }
     whole[axis] += 1
     lost[axis] -= 1.0
@@ -86,6 +99,10 @@ fn points_inside(ring: Int) -> Int {
 }
 
 fn index_of(point: Point, radius: Radius) -> Int {
+  proved require point.is_on_grid(radius)
+  claim 0 <= result <= last_index(radius)
+  claim never panics
+
   ring = radius - point.up.abs()
   around = if point.left >= 0 { ring - point.front } else { 3 * ring + point.front }
   hemisphere = if point.up < 0 { points_inside(radius + 1) } else { 0 }

@@ -52,6 +52,7 @@ pub spec fn header_of(encoder: Encoder) -> Header { encoder.header }
 
 pub fn Encoder.new(sample_rate: SampleRate, options: Options = Options {}) -> Encoder {
   claim header_of(result) == Header { allowance: options.allowance, sample_rate, length: 0 }
+  claim never panics
 
   Encoder {
     header: Header { allowance: options.allowance, sample_rate, length: 0 },
@@ -72,6 +73,9 @@ pub fn Encoder.push(edit self, samples: [F32]) fails BadSamples {
   } else {
     identical(self, old self)
   }
+
+  claim never panics
+  claim terminates
 
   if samples.size % 4 != 0 { fail :not_four_channels }
   if find_out_of_range(samples) is some(index) { fail :out_of_range(index) }
@@ -98,6 +102,8 @@ pub fn Encoder.push(edit self, samples: [F32]) fails BadSamples {
 // Returns the recording.
 pub fn Encoder.finish(take self) -> List<u8> {
   claim container.is_recording(result, old @header)
+  claim never panics
+  claim terminates
 
   filled = @header.length % frame_size
   if filled > 0 {

@@ -76,6 +76,7 @@ spec fn sign_bits(sums: Sums, end: Int) -> Int {
 
 pub simd fn Pulses.bit_count(self) -> Int {
   claim result == @size_in_bits()
+  claim result <= 1 << 32
 
   var bits = u32(total_width_bits + @sums[1].bit_width())
   for node in 1..frame_size { bits += codes.width(@sums[2 * node], @sums[node]) }
