@@ -1,7 +1,7 @@
 // The frequency bands, and how loud each one is.
 
 import math
-import ./codes { Reader, Writer }
+import ./codes { Reader, Writer, bits_of, written }
 import ./mdct { frame_size }
 import ./pulses { Spectrum }
 
@@ -52,36 +52,91 @@ const largest_fall = 4
 
 pub const max_levels_bits = band_count * (1 + level_bits)
 
+spec fn level_code(level: Level, previous: Level) -> [Int] {
+  opaque
+
+  difference = (level - previous + largest_fall) & max_level
+  if difference < 1 << difference_bits {
+    bits_of(1, 1) + bits_of(difference, difference_bits)
+  } else {
+    bits_of(0, 1) + bits_of(level, level_bits)
+  }
+}
+
+// The bits of the levels from one band up.
+pub spec fn levels_code(levels: Levels, from: Int) -> [Int] {
+  decreases band_count - from
+
+  if not (0 <= from < band_count) { return [] }
+  level_code(levels[from], if from == 0 { 0 } else { levels[from - 1] })
+    + levels_code(levels, from + 1)
+}
+
 pub fn write_levels(levels: Levels, edit writer: Writer) {
   claim writer.position() <= (old writer).position() + max_levels_bits
+  claim written(writer) == written(old writer) + levels_code(levels, 0)
 
   var previous: Level = 0
   for band, level in levels {
     invariant writer.position() <= (old writer).position() + band * (1 + level_bits)
+    invariant previous == if band == 0 { 0 } else { levels[band - 1] }
+    invariant written(writer) + levels_code(levels, band)
+      == written(old writer) + levels_code(levels, 0)
 
-    difference = (level - previous + largest_fall) & max_level
-    if difference < 1 << difference_bits {
-      writer.put(2 * difference + 1, 1 + difference_bits)
-    } else {
-      writer.put(2 * level, 1 + level_bits)
-    }
-
+    write_level(level, previous, edit writer)
     previous = level
   }
 }
 
+inline fn write_level(level: Level, previous: Level, edit writer: Writer) {
+  claim writer.position() <= (old writer).position() + 1 + level_bits
+  claim written(writer) == written(old writer) + level_code(level, previous)
+
+  difference = (level - previous + largest_fall) & max_level
+  if difference < 1 << difference_bits {
+    codes.put(edit writer, 2 * difference + 1, 1 + difference_bits)
+  } else {
+    codes.put(edit writer, 2 * level, 1 + level_bits)
+  }
+}
+
 pub fn read_levels(edit reader: Reader) -> Levels {
+  spec start = (old reader).rest()
+
+  claim every wanted: Levels {
+    if levels_code(wanted, 0).is_prefix_of(start) {
+      result == wanted and start == levels_code(wanted, 0) + reader.rest()
+    }
+  }
+
   var levels: Levels = [0; band_count], level: Level = 0
   for band in 0..band_count {
-    level = if reader.bits(1) == 1 {
-      // Differences wrap around, so that every one is valid.
-      (level + reader.bits(difference_bits) - largest_fall) & max_level
-    } else {
-      reader.bits(level_bits)
+    invariant level == if band == 0 { 0 } else { levels[band - 1] }
+    invariant every wanted: Levels {
+      if levels_code(wanted, 0).is_prefix_of(start) {
+        (every done in 0..band { levels[done] == wanted[done] })
+          and reader.rest() == levels_code(wanted, band) + start[levels_code(wanted, 0).size..]
+      }
     }
 
+    level = read_level(edit reader, level)
     levels[band] = level
   }
 
   levels
+}
+
+inline fn read_level(edit reader: Reader, previous: Level) -> Level {
+  claim every wanted: Level {
+    if level_code(wanted, previous).is_prefix_of((old reader).rest()) {
+      result == wanted and (old reader).rest() == level_code(wanted, previous) + reader.rest()
+    }
+  }
+
+  if reader.bits(1) == 1 {
+    // Differences wrap around, so that every one is valid.
+    (previous + reader.bits(difference_bits) - largest_fall) & max_level
+  } else {
+    reader.bits(level_bits)
+  }
 }
