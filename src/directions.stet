@@ -3,13 +3,17 @@
 // A grid's points are the whole numbers with |front| + |left| + |up| equal to its radius, which
 // make an octahedron. Every grid has the six axes, and is the same on the left as on the right.
 
-import ./codes { Reader, Writer }
+import ./codes { Reader, Writer, bits_of, written }
+
+part proofs/directions
 
 pub data Vector { front: F32, left: F32, up: F32 }
 
 pub inline fn Vector.dot(self, other: Vector) -> F32 {
   @front * other.front + @left * other.left + @up * other.up
 }
+
+const nowhere = Vector { front: 0.0, left: 0.0, up: 0.0 }
 
 // A higher precision is a finer grid. Precision 0 stores no direction at all.
 pub type Precision = Int where 0 <= it <= max_precision
@@ -21,6 +25,12 @@ type Radius = Int where 1 <= it <= 31
 // From precision 1 up, the largest grid that fits each number of bits.
 const radii: [Radius; max_precision] = [1, 2, 3, 5, 7, 11, 15, 22, 31]
 
+fn radius_of(precision: Precision) -> Radius {
+  require precision > 0
+
+  radii[precision - 1]
+}
+
 // The most bits that a direction takes.
 pub table max_bits(precision: Precision) -> Int {
   0    => 0
@@ -28,26 +38,58 @@ pub table max_bits(precision: Precision) -> Int {
   else => precision + 3
 }
 
+// The direction that's stored for a vector: the point of the precision's grid that it snaps to.
+pub spec fn rounded(direction: Vector, precision: Precision) -> Vector {
+  if precision == 0 { return nowhere }
+  snap(direction, radius_of(precision)).direction()
+}
+
+pub spec fn code(direction: Vector, precision: Precision) -> [Int] {
+  opaque
+
+  if precision == 0 { return [] }
+  radius = radius_of(precision)
+  index = u32(index_of(snap(direction, radius), radius))
+  bits_of(index, codes.width(index, last_index(radius)))
+}
+
 // Writes the grid's point for a vector of any length. A zero vector counts as straight ahead.
 pub fn write(direction: Vector, precision: Precision, edit writer: Writer) {
   claim writer.position() <= (old writer).position() + max_bits(precision)
+  claim written(writer) == written(old writer) + code(direction, precision)
 
   if precision == 0 { return }
-  radius = radii[precision - 1]
+  radius = radius_of(precision)
   codes.put_up_to(edit writer, u32(index_of(snap(direction, radius), radius)), last_index(radius))
 }
 
 // Returns a vector of length 1, or a zero vector at precision 0.
 pub fn read(edit reader: Reader, precision: Precision) -> Vector {
-  if precision == 0 { return Vector { front: 0.0, left: 0.0, up: 0.0 } }
-  radius = radii[precision - 1]
-  point = point_at(reader.up_to(last_index(radius)), radius)
-  vector = Vector { front: F32(point.front), left: F32(point.left), up: F32(point.up) }
-  length = vector.dot(vector).sqrt()
-  Vector { front: vector.front / length, left: vector.left / length, up: vector.up / length }
+  claim every wanted: Vector {
+    if code(wanted, precision).is_prefix_of((old reader).rest()) {
+      identical(result, rounded(wanted, precision))
+        and (old reader).rest() == code(wanted, precision) + reader.rest()
+    }
+  }
+
+  if precision == 0 { return nowhere }
+  radius = radius_of(precision)
+  prove every wanted: Vector {
+    point_at(u32(index_of(snap(wanted, radius), radius)), radius) == snap(wanted, radius)
+  } by {
+    point_reads_back(snap(wanted, radius), radius)
+  }
+
+  point_at(reader.up_to(last_index(radius)), radius).direction()
 }
 
 data Point { front: Int, left: Int, up: Int }
+
+fn Point.direction(self) -> Vector {
+  vector = Vector { front: F32(@front), left: F32(@left), up: F32(@up) }
+  length = vector.dot(vector).sqrt()
+  Vector { front: vector.front / length, left: vector.left / length, up: vector.up / length }
+}
 
 spec fn Point.is_on_grid(self, radius: Int) -> Bool {
   max(@front, -@front) + max(@left, -@left) + max(@up, -@up) == radius
@@ -56,6 +98,7 @@ spec fn Point.is_on_grid(self, radius: Int) -> Bool {
 // Returns the point that's nearest to where the direction meets the octahedron.
 fn snap(direction: Vector, radius: Radius) -> Point {
   claim result.is_on_grid(radius)
+  claim never panics
 
   sizes = [direction.front.abs(), direction.left.abs(), direction.up.abs()]
   total = sizes[0] + sizes[1] + sizes[2]
@@ -111,13 +154,19 @@ fn index_of(point: Point, radius: Radius) -> Int {
 
 fn point_at(index: u32, radius: Radius) -> Point {
   require index <= last_index(radius)
+  claim result.is_on_grid(radius) and index_of(result, radius) == index
 
   upper_points = points_inside(radius + 1)
   is_below = index >= upper_points
   from_pole = if is_below { index - upper_points } else { Int(index) }
 
   var ring = 0
-  while ring < radius and points_inside(ring + 1) <= from_pole { ring += 1 }
+  while ring < radius and points_inside(ring + 1) <= from_pole {
+    invariant 0 <= ring <= radius and points_inside(ring) <= from_pole
+
+    ring += 1
+  }
+
   around = from_pole - points_inside(ring)
   front = if around <= 2 * ring { ring - around } else { around - 3 * ring }
   side = ring - front.abs()
