@@ -31,6 +31,12 @@ fn radius_of(precision: Precision) -> Radius {
   radii[precision - 1]
 }
 
+// A grid's step is 1 / radius, and `snap` is never more than a step away.
+pub proof fn higher_precision_is_finer(low: Precision, high: Precision) {
+  require 0 < low < high
+  claim radius_of(low) < radius_of(high)
+}
+
 // The most bits that a direction takes.
 pub table max_bits(precision: Precision) -> Int {
   0    => 0
@@ -95,41 +101,82 @@ spec fn Point.is_on_grid(self, radius: Int) -> Bool {
   max(@front, -@front) + max(@left, -@left) + max(@up, -@up) == radius
 }
 
+// Whether the point is within a step, on each axis, of where the direction meets the octahedron.
+// The limits leave out vectors whose length is too extreme to divide by.
+spec fn Point.is_beside(self, direction: Vector, radius: Radius) -> Bool {
+  total = direction.front.abs() + direction.left.abs() + direction.up.abs()
+  if 1e-20 <= total <= 1e20 {
+    is_near_on_axis(@front, direction.front, total, radius)
+      and is_near_on_axis(@left, direction.left, total, radius)
+      and is_near_on_axis(@up, direction.up, total, radius)
+  }
+}
+
+spec fn is_near_on_axis(steps: Int, part: F32, total: F32, radius: Radius) -> Bool {
+  is_within_step(if part < 0.0 { -steps } else { steps }, part.abs() / total * F32(radius))
+}
+
+spec fn is_within_step(steps: Int, exact: F32) -> Bool {
+  0 <= steps <= 31 and (F32(steps) - exact).abs() <= 1.01
+}
+
 // Returns the point that's nearest to where the direction meets the octahedron.
 fn snap(direction: Vector, radius: Radius) -> Point {
   claim result.is_on_grid(radius)
+  claim result.is_beside(direction, radius)
   claim never panics
 
   sizes = [direction.front.abs(), direction.left.abs(), direction.up.abs()]
   total = sizes[0] + sizes[1] + sizes[2]
   if total == 0.0 { return Point { front: radius, left: 0, up: 0 } }
 
-  // Each part is rounded down, and the units that are left go to those that lost the most.
-  var whole = [0; 3], lost = [F32(0); 3], used = 0
-  for axis in 0..3 {
-    invariant whole[0] + whole[1] + whole[2] == used and used <= radius
-    invariant every k in 0..3 { whole[k] >= 0 and (k < axis or whole[k] == 0) }
-
-    exact = sizes[axis] / total * F32(radius)
-    whole[axis] = exact.to_int_clamped(0, radius - used)
-    lost[axis] = exact - F32(whole[axis])
-    used += whole[axis]
+  exact = [
+    sizes[0] / total * F32(radius),
+    sizes[1] / total * F32(radius),
+    sizes[2] / total * F32(radius),
+  ]
+  prove if 1e-20 <= total <= 1e20 { adds_up_to(exact, radius) } by {
+    shares_add_up(sizes[0], sizes[1], sizes[2], radius)
   }
 
-  for unit in used..radius {
-    invariant whole[0] + whole[1] + whole[2] == unit
-    invariant whole[0] >= 0 and whole[1] >= 0 and whole[2] >= 0
-
-    axis = if lost[0] >= max(lost[1], lost[2]) { 0 } else if lost[1] >= lost[2] { 1 } else { 2 }
-    whole[axis] += 1
-    lost[axis] -= 1.0
-  }
+  whole = round_shares(exact, radius)
 
   Point {
     front: if direction.front < 0.0 { -whole[0] } else { whole[0] },
     left: if direction.left < 0.0 { -whole[1] } else { whole[1] },
     up: if direction.up < 0.0 { -whole[2] } else { whole[2] },
   }
+}
+
+// Each share is rounded down, and the units that are left go to those that lost the most.
+inline fn round_shares(exact: [F32; 3], radius: Radius) -> [Int; 3] {
+  spec adds_up = adds_up_to(exact, radius)
+
+  claim result[0] >= 0 and result[1] >= 0 and result[2] >= 0
+  claim result[0] + result[1] + result[2] == radius
+  claim if adds_up { is_rounding_of(result, exact) }
+
+  a = exact[0].to_int_clamped(0, radius)
+  b = exact[1].to_int_clamped(0, radius - a)
+  c = exact[2].to_int_clamped(0, radius - a - b)
+  prove if adds_up { -0.0001 <= exact[0] - F32(a) <= 1.005 }
+  prove if adds_up { -0.0001 <= exact[1] - F32(b) <= 1.005 }
+  prove if adds_up { -0.0001 <= exact[2] - F32(c) <= 1.005 }
+
+  var whole = [a, b, c]
+  for unit in a + b + c..radius {
+    invariant whole[0] >= 0 and whole[1] >= 0 and whole[2] >= 0
+    invariant whole[0] + whole[1] + whole[2] == unit
+    invariant if adds_up { is_rounding_of(whole, exact) }
+
+    lost = [exact[0] - F32(whole[0]), exact[1] - F32(whole[1]), exact[2] - F32(whole[2])]
+    most = if lost[0] >= max(lost[1], lost[2]) { 0 } else if lost[1] >= lost[2] { 1 } else { 2 }
+    prove if adds_up { lost[0] + lost[1] + lost[2] >= 0.9 }
+    prove if adds_up { lost[most] >= 0.25 }
+    whole[most] += 1
+  }
+
+  whole
 }
 
 // Points are numbered ring by ring from the top, and then likewise from the bottom, with the
