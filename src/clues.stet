@@ -5,8 +5,10 @@
 
 import ./analysis { Estimates }
 import ./bands { Levels, band_count }
-import ./codes { Reader, Writer }
+import ./codes { Reader, Writer, bits_of, written }
 import ./directions { Precision, Vector, max_precision }
+
+part proofs/clues
 
 // The most bits that a frame may take. The least leaves room for every band's level and clues, and
 // the most is the size of a frame of uncompressed 16-bit sound.
@@ -59,6 +61,7 @@ fn direction_bits(clues: Clues, cut: Cut) -> Int {
 // Directions get up to a quarter of the frame, and the rest is kept for the sound.
 fn cut_for(clues: Clues, allowance: Allowance) -> Cut {
   claim direction_bits(clues, result) <= allowance / 4
+  claim every smaller in 0..result { direction_bits(clues, smaller) > allowance / 4 }
 
   for cut in 0..max_cut {
     if direction_bits(clues, cut) <= allowance / 4 { return cut }
@@ -81,21 +84,50 @@ pub spec fn most_direction_bits(clues: [Clue]) -> Int {
   clues.sum(clue => directions.max_bits(clue.precision))
 }
 
+// Whether a player can work out all that a frame leaves out: the precisions, and the spreads of
+// silent bands.
+pub spec fn can_be_stored(clues: Clues, levels: Levels, allowance: Allowance) -> Bool {
+  has_precisions(clues, allowance)
+    and every band in 0..band_count { levels[band] > 0 or clues[band].spread == max_spread }
+}
+
+spec fn has_precisions(clues: Clues, allowance: Allowance) -> Bool {
+  cut = cut_for(clues, allowance)
+  every band in 0..band_count {
+    clues[band].precision == precision_for(clues[band].spread, cut)
+  }
+}
+
+spec fn has_same_spreads(a: Clues, b: Clues) -> Bool {
+  every band in 0..band_count { a[band].spread == b[band].spread }
+}
+
+spec fn has_same_precisions(a: Clues, b: Clues) -> Bool {
+  every band in 0..band_count { a[band].precision == b[band].precision }
+}
+
 fn set_precisions(edit clues: Clues, allowance: Allowance) {
+  claim has_precisions(clues, allowance)
   claim most_direction_bits(clues) <= allowance / 4
   claim favors_sharp_bands(clues)
-  claim every band in 0..band_count { clues[band].spread == (old clues)[band].spread }
+  claim has_same_spreads(clues, old clues)
+  claim every band in 0..band_count {
+    identical(clues[band].direction, (old clues)[band].direction)
+  }
 
   cut = cut_for(clues, allowance)
   for band in 0..band_count {
     clues[band].precision = precision_for(clues[band].spread, cut)
   }
+
+  proof spreads_decide_cut(clues, old clues, allowance)
 }
 
 // Rounds each band's diffuseness, and chooses how precisely to store its direction.
 pub fn choose(estimates: Estimates, levels: Levels, allowance: Allowance) -> Clues {
   claim most_direction_bits(result) <= allowance / 4
   claim favors_sharp_bands(result)
+  claim can_be_stored(result, levels, allowance)
 
   // However small the frame, a band that's mostly direct sound keeps its direction.
   claim every band in 0..band_count {
@@ -122,33 +154,158 @@ pub fn choose(estimates: Estimates, levels: Levels, allowance: Allowance) -> Clu
   clues
 }
 
+// The bits of the spreads from one band up.
+spec fn spreads_code(clues: Clues, levels: Levels, from: Int) -> [Int] {
+  decreases band_count - from
+
+  if not (0 <= from < band_count) { return [] }
+  bits_of(clues[from].spread, if levels[from] > 0 { spread_bits } else { 0 })
+    + spreads_code(clues, levels, from + 1)
+}
+
+// The bits of the directions from one band up.
+spec fn directions_code(clues: Clues, from: Int) -> [Int] {
+  decreases band_count - from
+
+  if not (0 <= from < band_count) { return [] }
+  directions.code(clues[from].direction, clues[from].precision) + directions_code(clues, from + 1)
+}
+
+pub spec fn code(clues: Clues, levels: Levels) -> [Int] {
+  spreads_code(clues, levels, 0) + directions_code(clues, 0)
+}
+
 pub fn write(clues: Clues, levels: Levels, edit writer: Writer) {
   claim writer.position()
     <= (old writer).position() + band_count * spread_bits + most_direction_bits(clues)
+  claim written(writer) == written(old writer) + code(clues, levels)
+
+  write_spreads(clues, levels, edit writer)
+  write_directions(clues, edit writer)
+}
+
+inline fn write_spreads(clues: Clues, levels: Levels, edit writer: Writer) {
+  claim writer.position() <= (old writer).position() + band_count * spread_bits
+  claim written(writer) == written(old writer) + spreads_code(clues, levels, 0)
 
   for band, clue in clues {
     invariant writer.position() <= (old writer).position() + band * spread_bits
+    invariant written(writer) + spreads_code(clues, levels, band)
+      == written(old writer) + spreads_code(clues, levels, 0)
 
-    if levels[band] > 0 { writer.put(clue.spread, spread_bits) }
+    if levels[band] > 0 { codes.put(edit writer, clue.spread, spread_bits) }
   }
+}
 
-  for clue in clues {
+inline fn write_directions(clues: Clues, edit writer: Writer) {
+  claim writer.position() <= (old writer).position() + most_direction_bits(clues)
+  claim written(writer) == written(old writer) + directions_code(clues, 0)
+
+  for band, clue in clues {
+    invariant writer.position() <= (old writer).position() + most_direction_bits(clues[..band])
+    invariant written(writer) + directions_code(clues, band)
+      == written(old writer) + directions_code(clues, 0)
+
     directions.write(clue.direction, clue.precision, edit writer)
   }
 }
 
+// Whether a band's clue is the one that was chosen, with its direction rounded to the grid.
+pub spec fn Clue.is_stored_form_of(self, chosen: Clue) -> Bool {
+  @spread == chosen.spread
+    and @precision == chosen.precision
+    and identical(@direction, directions.rounded(chosen.direction, chosen.precision))
+}
+
 pub fn read(edit reader: Reader, levels: Levels, allowance: Allowance) -> Clues {
   claim favors_sharp_bands(result)
+  claim every chosen: Clues {
+    if can_be_stored(chosen, levels, allowance)
+        and code(chosen, levels).is_prefix_of((old reader).rest()) {
+      every band in 0..band_count { result[band].is_stored_form_of(chosen[band]) }
+    }
+  }
+
+  var clues = read_spreads(edit reader, levels)
+  set_precisions(edit clues, allowance)
+  prove every chosen: Clues {
+    if can_be_stored(chosen, levels, allowance)
+        and code(chosen, levels).is_prefix_of((old reader).rest()) {
+      has_same_spreads(clues, chosen)
+        and has_same_precisions(clues, chosen)
+        and directions_code(chosen, 0).is_prefix_of(reader.rest())
+    }
+  } by {
+    prove spreads_code(chosen, levels, 0).is_prefix_of((old reader).rest())
+    spreads_decide_cut(clues, chosen, allowance)
+  }
+
+  read_directions(edit reader, edit clues)
+  clues
+}
+
+inline fn read_spreads(edit reader: Reader, levels: Levels) -> Clues {
+  spec start = (old reader).rest()
+
+  claim every band in 0..band_count { levels[band] > 0 or result[band].spread == max_spread }
+  claim every chosen: Clues {
+    if spreads_code(chosen, levels, 0).is_prefix_of(start) {
+      (every band in 0..band_count {
+        levels[band] == 0 or result[band].spread == chosen[band].spread
+      }) and start == spreads_code(chosen, levels, 0) + reader.rest()
+    }
+  }
 
   var clues = [no_clue; band_count]
   for band, level in levels {
+    invariant every other in 0..band_count {
+      levels[other] > 0 or clues[other].spread == max_spread
+    }
+
+    invariant every chosen: Clues {
+      if spreads_code(chosen, levels, 0).is_prefix_of(start) {
+        (every done in 0..band {
+          levels[done] == 0 or clues[done].spread == chosen[done].spread
+        })
+          and reader.rest()
+            == spreads_code(chosen, levels, band) + start[spreads_code(chosen, levels, 0).size..]
+      }
+    }
+
     if level > 0 { clues[band].spread = reader.bits(spread_bits) }
   }
 
-  set_precisions(edit clues, allowance)
-  for band in 0..band_count {
-    clues[band].direction = directions.read(edit reader, clues[band].precision)
+  clues
+}
+
+inline fn read_directions(edit reader: Reader, edit clues: Clues) {
+  spec start = (old reader).rest()
+
+  claim has_same_spreads(clues, old clues) and has_same_precisions(clues, old clues)
+  claim every chosen: Clues {
+    if has_same_precisions(old clues, chosen) and directions_code(chosen, 0).is_prefix_of(start) {
+      every band in 0..band_count {
+        identical(
+          clues[band].direction,
+          directions.rounded(chosen[band].direction, chosen[band].precision),
+        )
+      }
+    }
   }
 
-  clues
+  for band in 0..band_count {
+    invariant has_same_spreads(clues, old clues) and has_same_precisions(clues, old clues)
+    invariant every chosen: Clues {
+      if has_same_precisions(old clues, chosen) and directions_code(chosen, 0).is_prefix_of(start) {
+        (every done in 0..band {
+          identical(
+            clues[done].direction,
+            directions.rounded(chosen[done].direction, chosen[done].precision),
+          )
+        }) and directions_code(chosen, band).is_prefix_of(reader.rest())
+      }
+    }
+
+    clues[band].direction = directions.read(edit reader, clues[band].precision)
+  }
 }
