@@ -43,6 +43,7 @@ pub spec fn written(writer: Writer) -> [Int] {
 pub inline fn put(edit writer: Writer, value: Int, n: Int) {
   require 0 <= n <= 32
   claim writer.position() == (old writer).position() + n
+  claim written(old writer).is_prefix_of(written(writer))
   claim if 0 <= value < 1 << n { written(writer) == written(old writer) + bits_of(value, n) }
 
   writer.put(value, n)
@@ -65,6 +66,7 @@ inline fn highest_place(top: u32) -> Int { 31 - (top | 1).leading_zeros() }
 // Writes a value that's at most `top`.
 pub inline fn put_up_to(edit writer: Writer, value: u32, top: u32) {
   claim writer.position() == (old writer).position() + width(value, top)
+  claim written(old writer).is_prefix_of(written(writer))
   claim if value <= top {
     written(writer) == written(old writer) + bits_of(value, width(value, top))
   }
@@ -72,11 +74,29 @@ pub inline fn put_up_to(edit writer: Writer, value: u32, top: u32) {
   put(edit writer, value, width(value, top))
 }
 
+// Fills the last byte, and then pads the bytes with zeros to the given size.
+pub fn finish(take writer: Writer, size: Size) -> List<u8> {
+  proved require writer.position() <= 8 * size
+  claim result.size == size and written(old writer).is_prefix_of(bits_in(result))
+
+  spec before = writer
+  var bytes = writer.finish()
+  prove bytes.size <= size and written(before).is_prefix_of(bits_in(bytes))
+  spec whole = bytes
+  bytes.grow_to(size, 0)
+  proof bits_split(bytes, whole.size)
+  bytes
+}
+
 // Reads a frame as if endless zeros came after it.
 pub type Reader { bytes: [u8], pub readonly position: Int = 0 }
   where 0 <= position <= 8 * bytes.size
 
-pub inline fn Reader.new(bytes: [u8]) -> Reader { Reader { bytes } }
+pub inline fn Reader.new(bytes: [u8]) -> Reader {
+  claim result.rest() == bits_in(bytes)
+
+  Reader { bytes }
+}
 
 pub spec fn Reader.rest(self) -> [Int] { bits_in(@bytes)[@position..] }
 

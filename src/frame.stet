@@ -7,29 +7,45 @@ import crc
 import ./analysis { Estimates }
 import ./bands { Levels }
 import ./clues { Allowance, Clues }
-import ./codes { Reader, Writer }
+import ./codes { Reader, Writer, bits_in, written }
 import ./mono
 import ./pulses { Spectrum }
 
 // An allowance is rounded down to whole bytes.
 pub fn byte_size(allowance: Allowance) -> Size { allowance / 8 }
 
+// Whether a frame starts with these levels and clues.
+pub spec fn holds(bytes: [u8], levels: Levels, chosen: Clues) -> Bool {
+  (bands.levels_code(levels, 0) + clues.code(chosen, levels)).is_prefix_of(bits_in(bytes))
+}
+
 // Appends a frame with the given pressure spectrum.
 pub fn write(spectrum: Spectrum, estimates: Estimates, allowance: Allowance, edit out: List<u8>) {
+  spec measured = bands.measure_levels(spectrum)
+
   // Nothing is cut off to make this true: the frame is only ever padded.
   claim out.size == old out.size + byte_size(allowance)
   claim 8 * (out.size - old out.size) <= allowance
+  claim out.starts_with(old out)
+  claim holds(out[old out.size..], measured, clues.choose(estimates, measured, allowance))
 
+  spec before = out
   end = out.size + byte_size(allowance)
   var writer = Writer.append_to(replace(edit out, []))
+  prove written(writer) == bits_in(before)
 
   levels = bands.measure_levels(spectrum)
+  chosen = clues.choose(estimates, levels, allowance)
   bands.write_levels(levels, edit writer)
-  clues.write(clues.choose(estimates, levels, allowance), levels, edit writer)
+  clues.write(chosen, levels, edit writer)
+  spec start = bits_in(before) + (bands.levels_code(levels, 0) + clues.code(chosen, levels))
+  prove written(writer) == start
   mono.write(spectrum, levels, 8 * (end - writer.out.size) - writer.pending, edit writer)
+  out = codes.finish(writer, end)
 
-  out = writer.finish()
-  out.grow_to(end, 0)
+  prove start.is_prefix_of(bits_in(out))
+  proof codes.bits_split(out, before.size)
+  proof codes.bits_tell_bytes(out[..before.size], before)
 }
 
 pub data Frame { levels: Levels, clues: Clues, spectrum: Spectrum }
@@ -39,6 +55,16 @@ pub fn Frame.is_silent(self) -> Bool { @levels.all(level => level == 0) }
 // Any bytes are a valid frame, so this can't fail in the middle of playback. It's the recording's
 // checksum that catches damage.
 pub fn read(bytes: [u8], allowance: Allowance) -> Frame {
+  claim every stored: Levels {
+    every chosen: Clues {
+      if holds(bytes, stored, chosen) and clues.can_be_stored(chosen, stored, allowance) {
+        result.levels == stored and every band in 0..bands.band_count {
+          result.clues[band].is_stored_form_of(chosen[band])
+        }
+      }
+    }
+  }
+
   var reader = Reader(bytes)
   levels = bands.read_levels(edit reader)
   var frame = Frame {

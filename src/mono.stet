@@ -6,7 +6,7 @@
 
 import math
 import ./bands { Band, Level, Levels, band_count, max_level, unit_level }
-import ./codes { Reader, Writer }
+import ./codes { Reader, Writer, written }
 import ./pulses { Pulses, Spectrum }
 
 // Each unit of gain widens the steps by 0.75 dB.
@@ -31,6 +31,7 @@ const extra_gain: [Gain; band_count] = [
 pub simd fn write(spectrum: Spectrum, levels: Levels, room: Int, edit writer: Writer) {
   proved require room >= min_bits
   claim writer.position() <= (old writer).position() + room
+  claim written(old writer).is_prefix_of(written(writer))
 
   var weighted = pulses.silent_spectrum
   for band, level in levels {
@@ -56,7 +57,7 @@ pub simd fn write(spectrum: Spectrum, levels: Levels, room: Int, edit writer: Wr
     }
   }
 
-  writer.put(gain, gain_bits)
+  codes.put(edit writer, gain, gain_bits)
   best.write(weighted, edit writer)
 }
 

@@ -5,7 +5,7 @@
 // costs nothing and a lone peak costs little, so both wash and birdsong need no table of odds.
 
 import masks
-import ./codes { Reader, Writer }
+import ./codes { Reader, Writer, written }
 import ./mdct { frame_size }
 
 // One channel's spectrum.
@@ -91,14 +91,16 @@ pub simd fn Pulses.bit_count(self) -> Int {
 // Writes the pulses, with the signs of the spectrum that they were rounded from.
 pub simd fn Pulses.write(self, spectrum: Spectrum, edit writer: Writer) {
   claim writer.position() == (old writer).position() + @size_in_bits()
+  claim written(old writer).is_prefix_of(written(writer))
 
   total = @sums[1]
-  writer.put(total.bit_width(), total_width_bits)
-  writer.put(total, total.bit_width())
+  codes.put(edit writer, total.bit_width(), total_width_bits)
+  codes.put(edit writer, total, total.bit_width())
 
   spec splits_start = writer.position()
   for node in 1..frame_size {
     invariant writer.position() == splits_start + split_bits(@sums, node)
+    invariant written(old writer).is_prefix_of(written(writer))
 
     codes.put_up_to(edit writer, @sums[2 * node], @sums[node])
   }
@@ -106,10 +108,11 @@ pub simd fn Pulses.write(self, spectrum: Spectrum, edit writer: Writer) {
   spec signs_start = writer.position()
   for group in 0..group_count {
     invariant writer.position() == signs_start + sign_bits(@sums, group)
+    invariant written(old writer).is_prefix_of(written(writer))
 
     bins = occupied(@sums, frame_size + 32 * group)
     negatives = masks.bitmask_x32(k => spectrum[32 * group + k] < 0.0)
-    writer.put(gather_bits(negatives, bins), bins.count_ones())
+    codes.put(edit writer, gather_bits(negatives, bins), bins.count_ones())
   }
 }
 

@@ -59,3 +59,22 @@ proof fn code_is_decoded(next: u32, value: u32, top: u32) {
   claim decode_up_to(next, top).0 == value by bits
   claim decode_up_to(next, top).1 == width(value, top) by bits
 }
+
+pub proof fn bits_split(bytes: [u8], at: Int) {
+  require 0 <= at <= bytes.size
+  claim bits_in(bytes[..at]) == bits_in(bytes)[..8 * at]
+  claim bits_in(bytes[at..]) == bits_in(bytes)[8 * at..]
+}
+
+// Bytes with the same bits are the same.
+pub proof fn bits_tell_bytes(a: [u8], b: [u8]) {
+  require bits_in(a) == bits_in(b)
+  claim a == b
+
+  prove every at in 0..a.size { a[at] == b[at] } by {
+    prove every i in 0..8 { bits_in(a)[8 * at + i] == bits_in(b)[8 * at + i] }
+    low_bits.same_bits_give_same_number(a, 8 * at, b, 8 * at, 8)
+    low_bits.byte_is_number(a, at)
+    low_bits.byte_is_number(b, at)
+  }
+}
