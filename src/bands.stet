@@ -26,6 +26,8 @@ pub inline fn bins(band: Band) -> (Edge, Edge) {
 pub type Level = Int where 0 <= it <= max_level
 pub type Levels = [Level; band_count]
 
+pub const silent_levels: Levels = [0; band_count]
+
 const level_bits = 7
 pub const max_level = (1 << level_bits) - 1
 
@@ -33,9 +35,15 @@ pub const max_level = (1 << level_bits) - 1
 pub const unit_level = 93
 
 pub fn measure_levels(spectrum: Spectrum) -> Levels {
-  var levels: Levels = [0; band_count]
+  claim if every value in spectrum { value == 0.0 } { result == silent_levels }
+
+  var levels = silent_levels
   for band in 0..band_count {
+    invariant if every value in spectrum { value == 0.0 } { levels == silent_levels }
+
+    // Zeros would measure as level 0 anyway, but a proof can't see that through `math.dot`.
     (start, end) = bins(band)
+    if spectrum[start..end].all(value => value == 0.0) { continue }
     power = math.dot(spectrum[start..end], spectrum[start..end]) / F32(end - start)
 
     // Anything below level 1 is silence. The loudest samples allowed reach about the top level.

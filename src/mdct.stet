@@ -15,13 +15,21 @@ pub type Block = [Row; frame_size]
 pub const silent_row: Row = [0.0; 4]
 pub const silent_block: Block = [silent_row; frame_size]
 
+// Whether the first channel is all zeros. In the encoder, that's the pressure.
+pub spec fn is_silent(rows: [Row]) -> Bool {
+  every row in rows { row[0] == 0.0 }
+}
+
 const half = frame_size / 2
+
+// Zero times one of these is zero, which isn't true of every float.
+type Weight = F32 where it.is_finite()
 
 // The rising half of Vorbis's window.
 const window = rising_window()
 
-fn rising_window() -> [F32; frame_size] {
-  var weights = [F32(0); frame_size]
+fn rising_window() -> [Weight; frame_size] {
+  var weights: [Weight; frame_size] = [0.0; frame_size]
   for i in 0..frame_size {
     sine = (pi / 2.0 * (F64(i) + 0.5) / F64(frame_size)).sin()
     weights[i] = F32((pi / 2.0 * sine * sine).sin())
@@ -32,7 +40,13 @@ fn rising_window() -> [F32; frame_size] {
 
 // Works out the spectrum of two consecutive frames.
 pub simd fn forward(earlier: Block, later: Block, edit spectrum: Block) {
+  claim if is_silent(earlier) and is_silent(later) { is_silent(spectrum) }
+
   for i in 0..half {
+    invariant if is_silent(earlier) and is_silent(later) {
+      every bin in half - i..half + i { spectrum[bin][0] == 0.0 }
+    }
+
     mirror = frame_size - 1 - i
     (low, high) = (window[i], window[mirror])
     spectrum[half + i] = mix(earlier[i], low, earlier[mirror], -high)
@@ -70,6 +84,10 @@ inline fn unfold(edit block: Block, i: Int, new: Row, kept: Row) {
 }
 
 inline fn mix(a: Row, a_weight: F32, b: Row, b_weight: F32) -> Row {
+  claim if a[0] == 0.0 and b[0] == 0.0 and a_weight.is_finite() and b_weight.is_finite() {
+    result[0] == 0.0
+  }
+
   var row = silent_row
   for k in 0..4 { row[k] = a[k] * a_weight + b[k] * b_weight }
   row
@@ -78,7 +96,13 @@ inline fn mix(a: Row, a_weight: F32, b: Row, b_weight: F32) -> Row {
 // A complex number for each channel: four real parts, and then four imaginary ones.
 type Complex = [F32; 8]
 
-data Rotation { cosine: F32, sine: F32 }
+spec fn is_zero(z: Complex) -> Bool { z[0] == 0.0 and z[4] == 0.0 }
+
+spec fn are_zero(points: [Complex]) -> Bool {
+  every point in points { is_zero(point) }
+}
+
+data Rotation { cosine: Weight, sine: Weight }
 
 // Returns the clockwise rotations by start, start + step, and so on.
 fn rotations(start: F64, step: F64, scale: F64) -> [Rotation; half] {
@@ -98,8 +122,12 @@ const after_fft = rotations(0.0, bin_angle, 1.0)
 
 // The orthonormal DCT-IV, which is its own inverse, by way of a complex FFT of half the size.
 simd fn cosine_transform(edit block: Block) {
+  claim if is_silent(old block) { is_silent(block) }
+
   var points = [[F32(0); 8]; half]
   for i in 0..half {
+    invariant if is_silent(block) { are_zero(points) }
+
     var point = [F32(0); 8]
     for k in 0..4 { point[k] = block[2 * i][k] }
     for k in 0..4 { point[4 + k] = block[frame_size - 1 - 2 * i][k] }
@@ -112,6 +140,8 @@ simd fn cosine_transform(edit block: Block) {
   fft_pass(edit points, 1)
 
   for i in 0..half {
+    invariant if is_silent(old block) { is_silent(block) }
+
     // It leaves each result at the index that has the same octal digits in reverse.
     point = rotate(points[i % 8 * 64 + i / 8 % 8 * 8 + i / 64], after_fft[i])
     for k in 0..4 { block[2 * i][k] = point[k] }
@@ -122,10 +152,15 @@ simd fn cosine_transform(edit block: Block) {
 // The three passes share this code. Unrolled, they'd be more than the processor's cache holds.
 simd fn fft_pass(edit points: [Complex; half], stride: Int) {
   require 1 <= stride <= 64
+  claim if are_zero(old points) { are_zero(points) }
 
   groups = 64 / stride
   for group in 0..groups {
+    invariant if are_zero(old points) { are_zero(points) }
+
     for i in 0..stride {
+      invariant if are_zero(old points) { are_zero(points) }
+
       butterfly(edit points, group * 8 * stride + i, stride, i * groups)
     }
   }
@@ -133,8 +168,12 @@ simd fn fft_pass(edit points: [Complex; half], stride: Int) {
 
 // Replaces eight points with their DFT, and rotates the nth of them by n times `twiddle`.
 inline fn butterfly(edit points: [Complex; half], first: Int, stride: Int, twiddle: Int) {
+  claim if are_zero(old points) { are_zero(points) }
+
   var sums = [[F32(0); 8]; 4], differences = [[F32(0); 8]; 4]
   for n in 0..4 {
+    invariant if are_zero(points) { are_zero(sums) and are_zero(differences) }
+
     (a, b) = (points[first + n * stride], points[first + (n + 4) * stride])
     (sums[n], differences[n]) = (add(a, b), subtract(a, b))
   }
@@ -145,6 +184,8 @@ inline fn butterfly(edit points: [Complex; half], first: Int, stride: Int, twidd
 
   (evens, odds) = (four_point_dft(sums), four_point_dft(differences))
   for n in 0..4 {
+    invariant if are_zero(old points) { are_zero(points) }
+
     var even = evens[n], odd = odds[n]
     if twiddle != 0 {
       even = rotate(even, within_fft[2 * n * twiddle])
@@ -157,18 +198,24 @@ inline fn butterfly(edit points: [Complex; half], first: Int, stride: Int, twidd
 }
 
 inline fn four_point_dft(z: [Complex; 4]) -> [Complex; 4] {
+  claim if are_zero(z) { are_zero(result) }
+
   (a, b) = (add(z[0], z[2]), subtract(z[0], z[2]))
   (c, d) = (add(z[1], z[3]), quarter_turn(subtract(z[1], z[3])))
   [add(a, c), add(b, d), subtract(a, c), subtract(b, d)]
 }
 
 inline fn add(a: Complex, b: Complex) -> Complex {
+  claim if is_zero(a) and is_zero(b) { is_zero(result) }
+
   var sum = [F32(0); 8]
   for k in 0..8 { sum[k] = a[k] + b[k] }
   sum
 }
 
 inline fn subtract(a: Complex, b: Complex) -> Complex {
+  claim if is_zero(a) and is_zero(b) { is_zero(result) }
+
   var difference = [F32(0); 8]
   for k in 0..8 { difference[k] = a[k] - b[k] }
   difference
@@ -176,6 +223,8 @@ inline fn subtract(a: Complex, b: Complex) -> Complex {
 
 // Multiplies by -i.
 inline fn quarter_turn(z: Complex) -> Complex {
+  claim if is_zero(z) { is_zero(result) }
+
   signs: Complex = [1.0, 1.0, 1.0, 1.0, -1.0, -1.0, -1.0, -1.0]
   var turned = [F32(0); 8]
   for k in 0..8 { turned[k] = z[k ^ 4] * signs[k] }
@@ -183,6 +232,8 @@ inline fn quarter_turn(z: Complex) -> Complex {
 }
 
 inline fn rotate(z: Complex, rotation: Rotation) -> Complex {
+  claim if is_zero(z) { is_zero(result) }
+
   turned = quarter_turn(z)
   var rotated = [F32(0); 8]
   for k in 0..8 {
