@@ -1,11 +1,9 @@
 // Turns four channels of samples into a recording.
 
-import ./analysis { Analyzer }
 import ./clues { Allowance }
 import ./container { Header, SampleRate }
-import ./frame
 import ./mdct { Block, Row, frame_size }
-import ./pulses
+import ./track { Track }
 
 // The order and scale of the four channels. AmbiX is W, Y, Z, X, with SN3D scaling. FuMa is W, X,
 // Y, Z, with W 3 dB down.
@@ -36,13 +34,12 @@ BadSamples is Shown {
 pub unique type Encoder {
   header: Header,
   layout: Layout,
-  analyzer: Analyzer,
-  earlier: Block,
+  track: Track,
   later: Block,  // The frame that's being filled.
-  out: List<u8>,
 }
   // Each frame is written as soon as it's full.
-  claim @out.size == @header.offset_of(@header.length / frame_size)
+  claim @track.was_silent.size == @header.length / frame_size
+    and @track.allowance == @header.allowance
 
 // How many samples of each channel it has been given.
 pub fn Encoder.length(self) -> Size { @header.length }
@@ -57,10 +54,8 @@ pub fn Encoder.new(sample_rate: SampleRate, options: Options = Options {}) -> En
   Encoder {
     header: Header { allowance: options.allowance, sample_rate, length: 0 },
     layout: options.layout,
-    analyzer: Analyzer(),
-    earlier: mdct.silent_block,
+    track: Track(options.allowance),
     later: mdct.silent_block,
-    out: List.filled(container.header_size, u8(0)),
   }
 }
 
@@ -85,7 +80,8 @@ pub fn Encoder.push(edit self, samples: [F32]) fails BadSamples {
     invariant rest.size % 4 == 0
     invariant 4 * @header.length + rest.size == 4 * old @header.length + samples.size
     invariant @header == Header { ..old @header, length: @header.length }
-    invariant @out.size == @header.offset_of(@header.length / frame_size)
+    invariant @track.was_silent.size == @header.length / frame_size
+      and @track.allowance == @header.allowance
     decreases rest.size
 
     filled = @header.length % frame_size
@@ -93,9 +89,7 @@ pub fn Encoder.push(edit self, samples: [F32]) fails BadSamples {
     copy_as_ambix(rest[..4 * count], @layout, edit @later[filled..filled + count])
     rest = rest[4 * count..]
     @header.length += count
-    if filled + count == frame_size {
-      write_frame(edit @earlier, @later, edit @analyzer, @header.allowance, edit @out)
-    }
+    if filled + count == frame_size { @track.add(@later) }
   }
 }
 
@@ -108,29 +102,12 @@ pub fn Encoder.finish(take self) -> List<u8> {
   filled = @header.length % frame_size
   if filled > 0 {
     @later[filled..].fill(mdct.silent_row)
-    write_frame(edit @earlier, @later, edit @analyzer, @header.allowance, edit @out)
+    @track.add(@later)
   }
 
   // Every sample is in two frames, so the last ones need a frame of silence after them.
-  @later = mdct.silent_block
-  write_frame(edit @earlier, @later, edit @analyzer, @header.allowance, edit @out)
-  container.seal(@header, edit @out)
-  take @out
-}
-
-fn write_frame(
-  edit earlier: Block,
-  later: Block,
-  edit analyzer: Analyzer,
-  allowance: Allowance,
-  edit out: List<u8>,
-) {
-  var spectra = mdct.silent_block, pressure = pulses.silent_spectrum
-  mdct.forward(earlier, later, edit spectra)
-  earlier = later
-
-  for bin in 0..frame_size { pressure[bin] = spectra[bin][0] }
-  frame.write(pressure, analyzer.estimate(spectra), allowance, edit out)
+  @track.add(mdct.silent_block)
+  (take @track).seal(@header)
 }
 
 simd fn find_out_of_range(samples: [F32]) -> Size? {

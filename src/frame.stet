@@ -19,6 +19,13 @@ pub spec fn holds(bytes: [u8], levels: Levels, chosen: Clues) -> Bool {
   (bands.levels_code(levels, 0) + clues.code(chosen, levels)).is_prefix_of(bits_in(bytes))
 }
 
+// Whether a frame's levels are all 0, whatever comes after them.
+pub spec fn holds_silence(bytes: [u8]) -> Bool {
+  opaque
+
+  bands.levels_code(bands.silent_levels, 0).is_prefix_of(bits_in(bytes))
+}
+
 // Appends a frame with the given pressure spectrum.
 pub fn write(spectrum: Spectrum, estimates: Estimates, allowance: Allowance, edit out: List<u8>) {
   spec measured = bands.measure_levels(spectrum)
@@ -28,6 +35,7 @@ pub fn write(spectrum: Spectrum, estimates: Estimates, allowance: Allowance, edi
   claim 8 * (out.size - old out.size) <= allowance
   claim out.starts_with(old out)
   claim holds(out[old out.size..], measured, clues.choose(estimates, measured, allowance))
+  claim if every value in spectrum { value == 0.0 } { holds_silence(out[old out.size..]) }
 
   spec before = out
   end = out.size + byte_size(allowance)
@@ -55,6 +63,7 @@ pub fn Frame.is_silent(self) -> Bool { @levels.all(level => level == 0) }
 // Any bytes are a valid frame, so this can't fail in the middle of playback. It's the recording's
 // checksum that catches damage.
 pub fn read(bytes: [u8], allowance: Allowance) -> Frame {
+  claim if holds_silence(bytes) { result.is_silent() }
   claim every stored: Levels {
     every chosen: Clues {
       if holds(bytes, stored, chosen) and clues.can_be_stored(chosen, stored, allowance) {

@@ -1,0 +1,72 @@
+// A recording that's being written, one block of samples at a time.
+
+import ./analysis { Analyzer }
+import ./clues { Allowance }
+import ./container { Header, has_silent_frame }
+import ./frame
+import ./mdct { Block, frame_size }
+import ./pulses
+
+pub type Track {
+  pub readonly allowance: Allowance,
+  analyzer: Analyzer,
+  earlier: Block,
+  out: List<u8>,
+  pub readonly was_silent: ProofOnly<List<Bool>>,  // For each block so far.
+}
+  claim @out.size == container.header_size + @was_silent.size * frame.byte_size(@allowance)
+  claim if @was_silent.last() else true { mdct.is_silent(@earlier) }
+  claim has_silent_frames(@out, @allowance, @was_silent)
+
+// A frame covers its own block and the one before, and is silent if they both are.
+pub spec fn has_silent_frames(bytes: [u8], allowance: Allowance, was_silent: [Bool]) -> Bool {
+  every index in 0..was_silent.size {
+    if was_silent[index] and (index == 0 or was_silent[index - 1]) {
+      has_silent_frame(bytes, allowance, index)
+    }
+  }
+}
+
+pub fn Track.new(allowance: Allowance) -> Track {
+  claim result.allowance == allowance and result.was_silent.is_empty()
+
+  Track {
+    allowance,
+    analyzer: Analyzer(),
+    earlier: mdct.silent_block,
+    out: List.filled(container.header_size, u8(0)),
+    was_silent: proof_only([]),
+  }
+}
+
+// Writes the frame that this block completes.
+pub fn Track.add(edit self, block: Block) {
+  claim @was_silent == old @was_silent + [mdct.is_silent(block)] and @allowance == old @allowance
+
+  var spectra = mdct.silent_block, pressure = pulses.silent_spectrum
+  mdct.forward(@earlier, block, edit spectra)
+  @earlier = block
+
+  for bin in 0..frame_size { pressure[bin] = spectra[bin][0] }
+  prove if mdct.is_silent(spectra) {
+    every value in pressure { value == 0.0 }
+  }
+
+  frame.write(pressure, @analyzer.estimate(spectra), @allowance, edit @out)
+
+  proof container.frames_are_kept(old @out, @out, @allowance)
+  prove if mdct.is_silent(spectra) { has_silent_frame(@out, @allowance, @was_silent.size) }
+  @was_silent = proof_only(@was_silent + [mdct.is_silent(block)])
+}
+
+// Returns the recording.
+pub fn Track.seal(take self, header: Header) -> List<u8> {
+  proved require header.allowance == @allowance and header.frame_count() == @was_silent.size
+  claim container.is_recording(result, header)
+  claim has_silent_frames(result, header.allowance, old @was_silent)
+
+  var bytes = take @out
+  container.seal(header, edit bytes)
+  proof container.frames_are_kept(old @out, bytes, header.allowance)
+  bytes
+}
