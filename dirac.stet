@@ -25,15 +25,15 @@ pub type Player = player.Player
 // use an Encoder.
 pub fn encode(samples: [F32], sample_rate: SampleRate, options: Options = Options {}) -> List<u8>
     fails BadSamples {
-  claim succeeds == (samples.size % 4 == 0 and samples.all(sample => sample.abs() <= 16.0))
-  claim if succeeds {
-    container.is_recording(result, container.Header {
-      allowance: options.allowance,
-      sample_rate,
-      length: samples.size / 4,
-    })
+  spec header = container.Header {
+    allowance: options.allowance,
+    sample_rate,
+    length: samples.size / 4,
   }
 
+  claim succeeds == (samples.size % 4 == 0 and samples.all(sample => sample.abs() <= 16.0))
+  claim if succeeds { container.is_recording(result, header) }
+  claim if succeeds { encoder.stores_silence(result, header, samples) }
   claim never panics
   claim terminates
 
