@@ -19,7 +19,6 @@
 - Stereo is panned by level, with no model of a head. So a source in front and its mirror image behind sound the same until the head turns.
 - A silent band stores neither a spread nor a direction, and rule 2 compares the bands that have sound.
 - Silence is judged on the pressure channel alone. A band of it that's below about -138 dB is silent.
-- A gap within a recording is exact zeros, apart from up to 2,048 samples at each end, where the sound's frames overlap it.
 - An allowance is rounded down to whole bytes, and every frame is padded to that size, even a silent one.
 - Directions take at most a quarter of a frame. If they'd need more, all of them get coarser together. The most diffuse bands store no direction.
 - What there are no bits for is played as noise of about the right level, starting with the highest bands.

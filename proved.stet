@@ -1,12 +1,14 @@
 // Rules that need both the encoder and the player. This file is only here for its proofs, and the
 // package's users can't import it.
 
-import ./dirac { Allowance, Encoder, Player }
+import ./dirac { Allowance, Encoder, Head, Options, Player, SampleRate }
 import ./src/analysis { Estimates }
 import ./src/bands { band_count }
 import ./src/clues
-import ./src/encoder { header_of }
+import ./src/container { Header }
+import ./src/encoder { header_of, is_silent_during, samples_of }
 import ./src/frame { Frame }
+import ./src/player { is_playing }
 import ./src/pulses { Spectrum }
 
 // The player opens every recording that the encoder writes, whatever pieces it was given.
@@ -44,4 +46,82 @@ pub fn write_and_read(
   start = out.size
   frame.write(spectrum, estimates, allowance, edit out)
   frame.read(out[start..], allowance)
+}
+
+// Something that a caller did with a player, before the call that a claim is about.
+pub type Step = play(Head, Size) | seek(Size)
+
+// A gap in the pressure plays as exact zeros, apart from under 2,048 samples at each end. That
+// holds however the samples were pushed, and whatever the player did before. It returns where it
+// played.
+pub fn play_gap(take filled: Encoder, steps: [Step], head: Head, edit out: [F32]) -> Size {
+  spec samples = samples_of(old filled)
+
+  require out.size % 2 == 0
+  claim succeeds and every i in 0..out.size {
+    if is_silent_during(samples, result + i / 2 - 2_047, result + i / 2 + 2_048) { out[i] == 0.0 }
+  }
+
+  spec header = header_of(filled)
+  recording = filled.finish()
+  spec bytes = recording
+  var listener = Player.open(recording)
+  for step in steps {
+    invariant is_playing(listener, bytes, header)
+
+    match step {
+      :play(earlier_head, pairs) => {
+        var ignored = List.filled(2 * pairs, F32(0))
+        _ = listener.play(earlier_head, edit ignored)
+      }
+      :seek(position) => if position <= listener.length() { listener.seek(position) }
+    }
+  }
+
+  start = listener.position
+  count = listener.play(head, edit out)
+  prove every i in 0..2 * count {
+    if is_silent_during(samples, start + i / 2 - 2_047, start + i / 2 + 2_048) {
+      player.is_silent_at(bytes, header.allowance, start + i / 2)
+    }
+  } by {
+    gap_is_stored(bytes, header, samples, start + i / 2)
+  }
+
+  start
+}
+
+proof fn gap_is_stored(recording: [u8], header: Header, samples: [F32], position: Int) {
+  require encoder.stores_silence(recording, header, samples), 0 <= position < header.length
+  require is_silent_during(samples, position - 2_047, position + 2_048)
+  claim player.is_silent_at(recording, header.allowance, position)
+
+  index = position / 1_024
+  prove is_silent_during(samples, (index - 1) * 1_024, (index + 1) * 1_024)
+  prove is_silent_during(samples, index * 1_024, (index + 2) * 1_024)
+}
+
+// Silence of any length is accepted, and decodes to that many exact zeros.
+pub fn play_silence(
+  samples: [F32],
+  sample_rate: SampleRate,
+  options: Options,
+  head: Head,
+) -> List<F32> {
+  require samples.size % 4 == 0 and samples.all(sample => sample == 0.0)
+  claim succeeds and result.size == samples.size / 2 and result.all(sample => sample == 0.0)
+
+  recording = dirac.encode(samples, sample_rate, options)
+  spec bytes = recording
+  spec header = Header { allowance: options.allowance, sample_rate, length: samples.size / 4 }
+  var listener = Player.open(recording)
+  var out = List.filled(2 * listener.length(), F32(1))
+  _ = listener.play(head, edit out)
+  prove every position in 0..header.length {
+    player.is_silent_at(bytes, header.allowance, position)
+  } by {
+    gap_is_stored(bytes, header, samples, position)
+  }
+
+  out
 }

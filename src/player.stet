@@ -1,6 +1,7 @@
 // Plays a recording in stereo.
 
-import ./container { Damaged, Header, SampleRate }
+import ./clues { Allowance }
+import ./container { Damaged, Header, SampleRate, has_silent_frame }
 import ./frame
 import ./mdct { frame_size }
 import ./renderer { Renderer, Stereo }
@@ -20,6 +21,24 @@ pub type Player {
   rendered: Stereo = [0.0; 2 * frame_size],  // What the frame before next_frame gave.
 } where position <= header.length
   claim @header.offset_of(@header.frame_count()) <= @bytes.size
+  claim @next_frame <= @position / frame_size + 2
+  claim if has_silent_frame(@bytes, @header.allowance, @next_frame - 1) { @renderer.was_silent }
+  claim if @next_frame == @position / frame_size + 2 {
+    if is_silent_at(@bytes, @header.allowance, @position) {
+      every sample in @rendered { sample == 0.0 }
+    }
+  }
+
+// Whether both of the frames that make up a position's samples are silent.
+pub spec fn is_silent_at(recording: [u8], allowance: Allowance, position: Int) -> Bool {
+  has_silent_frame(recording, allowance, position / frame_size)
+    and has_silent_frame(recording, allowance, position / frame_size + 1)
+}
+
+// Whether a player was opened from this recording.
+pub spec fn is_playing(player: Player, recording: [u8], header: Header) -> Bool {
+  player.bytes == recording and player.header == header
+}
 
 // Checks a recording, and keeps it to play from.
 pub fn Player.open(take recording: List<u8>) -> Player fails Damaged {
@@ -29,7 +48,9 @@ pub fn Player.open(take recording: List<u8>) -> Player fails Damaged {
   }
 
   claim every wanted: Header {
-    if container.is_recording(old recording, wanted) { succeeds and result.header == wanted }
+    if container.is_recording(old recording, wanted) {
+      succeeds and is_playing(result, old recording, wanted)
+    }
   }
 
   header = container.check(recording)
@@ -49,6 +70,13 @@ pub fn Player.play(edit self, head: Head, edit out: [F32]) -> Size {
   // Nothing here depends on the head.
   claim result == min(out.size / 2, old @length() - old @position)
   claim @position == old @position + result and @length() == old @length()
+  claim is_playing(self, old @bytes, old @header)
+
+  claim every i in 0..out.size {
+    if i / 2 >= result or is_silent_at(@bytes, @header.allowance, old @position + i / 2) {
+      out[i] == 0.0
+    }
+  }
 
   claim never allocates
   claim never frees
@@ -58,12 +86,23 @@ pub fn Player.play(edit self, head: Head, edit out: [F32]) -> Size {
   count = min(out.size / 2, @length() - @position)
   var done: Size = 0
   while done < count {
+    invariant is_playing(self, old @bytes, old @header)
+      and @position == old @position + done
+      and done <= count
+    invariant every i in 0..2 * done {
+      if is_silent_at(@bytes, @header.allowance, old @position + i / 2) { out[i] == 0.0 }
+    }
+
     // The samples that start at n * frame_size come from frames n and n + 1.
     while @next_frame < @position / frame_size + 2 { @render_next(head) }
 
     start = @position % frame_size
     piece = min(frame_size - start, count - done)
     out[2 * done..2 * (done + piece)].copy_from(@rendered[2 * start..2 * (start + piece)])
+    prove every i in 2 * done..2 * (done + piece) {
+      (old @position + i / 2) / frame_size == @position / frame_size
+    }
+
     done += piece
     @position += piece
   }
@@ -76,6 +115,7 @@ pub fn Player.play(edit self, head: Head, edit out: [F32]) -> Size {
 pub fn Player.seek(edit self, position: Size) {
   require position <= @length()
   claim @position == position and @length() == old @length()
+  claim is_playing(self, old @bytes, old @header)
   claim never allocates
   claim never panics
 
@@ -89,6 +129,10 @@ pub fn Player.seek(edit self, position: Size) {
 }
 
 fn Player.render_next(edit self, head: Head) {
+  proved require @next_frame < @position / frame_size + 2
+  claim is_playing(self, old @bytes, old @header) and @position == old @position
+  claim @next_frame == old @next_frame + 1
+
   @find_tones()
   next = frame.read(@frame_bytes(@next_frame), @header.allowance)
   @renderer.render(next, @steadiness, stereo.left_ear(head), edit @rendered)
@@ -111,6 +155,7 @@ fn Player.find_tones(edit self) {
 
 fn Player.frame_bytes(self, index: Size) -> [u8] {
   require index < @header.frame_count()
+  claim if has_silent_frame(@bytes, @header.allowance, index) { frame.holds_silence(result) }
 
   @bytes[@header.offset_of(index)..@header.offset_of(index + 1)]
 }

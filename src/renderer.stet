@@ -15,10 +15,14 @@ pub type Stereo = [F32; 2 * frame_size]
 pub type Renderer {
   overlap: Overlap = mdct.no_overlap,
   decorrelator: Decorrelator = Decorrelator(),
-  was_silent: Bool = true,
+  pub readonly was_silent: Bool = true,
 }
 
-pub fn Renderer.new() -> Renderer { Renderer {} }
+pub fn Renderer.new() -> Renderer {
+  claim result.was_silent
+
+  Renderer {}
+}
 
 // Gives the samples that this frame shares with the one before it. If the head has turned between
 // them, their overlap fades from one angle to the other.
