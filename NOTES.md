@@ -10,7 +10,7 @@
 3. Silence decodes to exact zeros.
 4. Playback is exactly as long as the recording, whichever way the head turns.
 5. Playback uses a fixed amount of memory.
-6. A sound stays where it was in the world, and as loud as it was, while the head turns.
+6. A sound stays where it was in the world, and as loud as it was, while the head turns. README.md says how exactly, for each allowance.
 7. A damaged recording is refused, and no recording can crash the player.
 8. Wash never pushes a tone that stands out in its band to one side, whichever way the head turns. README.md says which tones those are.
 9. A tone stays a tone, and wash stays all around.

@@ -61,6 +61,7 @@ fn direction_bits(clues: Clues, cut: Cut) -> Int {
 // Directions get up to a quarter of the frame, and the rest is kept for the sound.
 fn cut_for(clues: Clues, allowance: Allowance) -> Cut {
   claim direction_bits(clues, result) <= allowance / 4
+  claim max_precision - result >= min(allowance / 84 - 3, 9)
   claim every smaller in 0..result { direction_bits(clues, smaller) > allowance / 4 }
 
   for cut in 0..max_cut {
@@ -132,6 +133,14 @@ pub fn choose(estimates: Estimates, levels: Levels, allowance: Allowance) -> Clu
   // However small the frame, a band that's mostly direct sound keeps its direction.
   claim every band in 0..band_count {
     if levels[band] > 0 and estimates[band].diffuseness <= 0.5 { result[band].precision > 0 }
+  }
+
+  // A lone source gets the finest grid that all the bands could have, at 4 * 21 bits of allowance
+  // for each bit of a direction. README.md's table of angles rests on this.
+  claim every band in 0..band_count {
+    if levels[band] > 0 and estimates[band].diffuseness <= 0.01 {
+      result[band].precision >= min(allowance / 84 - 3, 9)
+    }
   }
 
   // The rule also holds for the diffuseness that was measured, before it was rounded.

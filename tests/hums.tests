@@ -7,7 +7,9 @@ import /src/bands
 import /src/container
 import /src/frame
 import /src/mdct
-import ./scenes { correlation, decibels, difference, ears, energy, mix, open, place, play_rest }
+import ./scenes {
+  Degrees, Pose, correlation, decibels, difference, ears, energy, mix, open, place, play_rest, turn,
+}
 
 const length = 4 * 48_000
 const amplitude = 0.15
@@ -128,7 +130,6 @@ test "a hum that was saved earlier is centered" {
 
 type Hertz = Int where 20 <= it <= 20_000
 type Percent = Int where 50 <= it <= 99
-type Degrees = Int where -180 <= it <= 180
 type Aside = Int where 0 <= it <= 90
 type AmpleAllowance = Int where 2_048 <= it <= 16_384
 
@@ -147,35 +148,6 @@ fn peak_for_share(hertz: F64, percent: Percent) -> F64 {
   }
 
   (2.0 * power * F64(percent) / F64(100 - percent)).sqrt()
-}
-
-data Pose { yaw: Degrees, pitch: Degrees, roll: Degrees }
-
-fn Pose.head(self) -> Head {
-  Head {
-    yaw: F64(@yaw).to_radians(),
-    pitch: F64(@pitch).to_radians(),
-    roll: F64(@roll).to_radians(),
-  }
-}
-
-// Turns a scene along with the head, so that what was on the left is at the left ear.
-fn turn(take samples: List<F32>, head: Head) -> List<F32> {
-  (left, up, front) = (1, 2, 3)
-  for (from, to, angle) in [
-    (left, up, head.roll),
-    (front, up, head.pitch),
-    (front, left, head.yaw),
-  ] {
-    (cosine, sine_part) = (F32(angle.cos()), F32(angle.sin()))
-    for row in 0..samples.size by 4 {
-      (a, b) = (samples[row + from], samples[row + to])
-      samples[row + from] = a * cosine - b * sine_part
-      samples[row + to] = a * sine_part + b * cosine
-    }
-  }
-
-  samples
 }
 
 // Returns a recording's one channel in both ears, at half its power and with no wash.

@@ -32,6 +32,36 @@ pub fn wash(length: Size) -> List<F32> {
 
 pub fn mix(a: [F32], b: [F32]) -> List<F32> { List.filled_by(a.size, i => a[i] + b[i]) }
 
+pub type Degrees = Int where -180 <= it <= 180
+pub data Pose { yaw: Degrees, pitch: Degrees, roll: Degrees }
+
+pub fn Pose.head(self) -> Head {
+  Head {
+    yaw: F64(@yaw).to_radians(),
+    pitch: F64(@pitch).to_radians(),
+    roll: F64(@roll).to_radians(),
+  }
+}
+
+// Turns a scene along with the head, so that what was on the left is at the left ear.
+pub fn turn(take samples: List<F32>, head: Head) -> List<F32> {
+  (left, up, front) = (1, 2, 3)
+  for (from, to, angle) in [
+    (left, up, head.roll),
+    (front, up, head.pitch),
+    (front, left, head.yaw),
+  ] {
+    (cosine, sine_part) = (F32(angle.cos()), F32(angle.sin()))
+    for row in 0..samples.size by 4 {
+      (a, b) = (samples[row + from], samples[row + to])
+      samples[row + from] = a * cosine - b * sine_part
+      samples[row + to] = a * sine_part + b * cosine
+    }
+  }
+
+  samples
+}
+
 pub fn open(samples: [F32], options: Options = Options {}) -> Player {
   Player.open(dirac.encode(samples, 48_000, options))
 }

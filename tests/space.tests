@@ -1,9 +1,10 @@
 // Where sounds are heard, all the way from the encoder to the ears.
 
-import dirac { Head, Options }
+import dirac { Allowance, Head, Options }
 import math { pi }
 import ./scenes {
-  correlation, decibels, difference, ears, energy, mix, noise, open, place, play_rest, tone, wash,
+  Degrees, Pose, correlation, decibels, difference, ears, energy, mix, noise, open, place,
+  play_rest, tone, turn, wash,
 }
 
 const length = 8_000
@@ -23,6 +24,92 @@ test "a source stays where it was, and as loud, as the head turns" {
     expected = (azimuth - yaw).to_radians().sin().asin().to_degrees()
     expect heard_angle(stereo).is_near(F32(expected), 2.7)
     expect decibels(stereo, sound).abs() < 0.7
+  }
+}
+
+// README.md's table of how far from its place a lone source may be heard.
+table most_degrees_off(allowance: Allowance) -> F32 {
+  512..=587   => 26.0
+  588..=671   => 16.0
+  672..=755   => 12.0
+  756..=839   => 8.0
+  840..=923   => 6.0
+  924..=1_007 => 4.0
+  else        => 3.0
+}
+
+// Returns what's heard of a sound that's some degrees to the left of where the head faces.
+fn play_beside(sound: [F32], degrees: Degrees, pose: Pose, allowance: Allowance) -> List<F32> {
+  scene = turn(place(sound, F64(degrees)), pose.head())
+  stereo = play_rest(open(scene, Options { allowance }), pose.head())
+  expected = F64(degrees).to_radians().sin().asin().to_degrees()
+  expect heard_angle(stereo).is_near(F32(expected), most_degrees_off(allowance))
+  stereo
+}
+
+type Hertz = Int where 20 <= it <= 20_000
+type Offset = Int where 0 <= it < 2_048
+type Source = hiss(u8) | rumble(u8) | whistle(Hertz)
+type SmallAllowance = Int where 512 <= it <= 1_100
+type Budget = small(SmallAllowance) | large(Allowance)
+
+fn Source.samples(self) -> List<F32> {
+  match self {
+    :hiss(seed) => noise(length, seed)
+    :whistle(hertz) => tone(length, F64(hertz))
+    :rumble(seed) => {
+      var sound = noise(length, seed)
+      for i in 1..length { sound[i] = 0.95 * sound[i - 1] + 0.2 * sound[i] }
+      sound
+    }
+  }
+}
+
+test "a lone source keeps its place and its loudness at any allowance" (
+  source: Source,
+  degrees: Degrees,
+  pose: Pose,
+  budget: Budget,
+) {
+  allowance: Allowance = match budget {
+    :small(bits) => bits
+    :large(bits) => bits
+  }
+
+  sound = source.samples()
+  expect decibels(play_beside(sound, degrees, pose, allowance), sound).abs() < 1.0
+}
+
+// A hiss has sound in every band, so it leaves the fewest bits for each direction.
+test "a hiss keeps its place and its loudness at the least allowance for each grid" (
+  degrees: Degrees,
+  pose: Pose,
+) {
+  sound = noise(3_000)
+  for allowance in [512, 588, 672, 756, 840, 924, 1_008] {
+    expect decibels(play_beside(sound, degrees, pose, allowance), sound).abs() < 1.0
+  }
+}
+
+// Each of these is about as far from its grid as a direction can be. The head faces it, and tilts
+// so that the error is from side to side.
+test "a hiss keeps its place where the grid is coarsest" {
+  (allowance, pitch) =
+    each((512, 10), (588, 35), (672, 35), (756, 35), (840, 41), (924, 35), (1_008, 35))
+  for roll in 0..180 by 10 {
+    _ = play_beside(noise(1_000), 0, Pose { yaw: 45, pitch, roll }, allowance)
+  }
+}
+
+// The noise that stands in for what there are no bits for matches a click's level only roughly.
+test "a click keeps its place, and roughly its loudness" (
+  at: Offset,
+  degrees: Degrees,
+  pose: Pose,
+) {
+  click = List.filled_by(4_096, i => if i == 1_024 + at { F32(1) } else { F32(0) })
+  for (allowance, most_decibels) in [(512, 3.5), (2_048, 1.5)] {
+    expect F64(decibels(play_beside(click, degrees, pose, allowance), click)).abs() < most_decibels
   }
 }
 
