@@ -2,6 +2,7 @@
 
 ## Open questions about the spec
 - **How long does a tone have to last to be steady?** We take about a second. A shorter one can still be pushed aside, as README.md says.
+- **Should a tone whose pitch wanders, as a fan's does, count as steady?** We promise only the small swings that README.md gives, which are under 1 Hz. A wider one can be pushed aside by several dB. Keeping it in place would take a player that follows a tone's pitch.
 - **Is the mirror image of a tone heard over mirrored wash, or the same wash?** We take mirrored. Over the same wash, chance in the stored clues puts about one pair in a hundred 5 to 8 degrees apart, over four seconds. Those are tones below about 400 Hz.
 
 ## Rules that must always hold

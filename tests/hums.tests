@@ -42,10 +42,15 @@ fn hum_over_rumble(hertz: F64, azimuth: F64) -> List<F32> {
 data Hum { left: F64, right: F64, phase: F64 }
 
 fn hum_in(stereo: [F32], hertz: F64) -> Hum {
+  hum_along(stereo, i => tau * hertz * F64(i) / 48_000.0)
+}
+
+// The same, for a tone whose phase at each moment is given.
+fn hum_along(stereo: [F32], phase_at: fn(Int) -> F64) -> Hum {
   pairs = stereo.size / 2
   var real = [0.0; 2], imaginary = [0.0; 2]
   for i in 0..pairs {
-    angle = tau * hertz * F64(i) / 48_000.0
+    angle = phase_at(i)
     (cosine, sine_part) = (angle.cos(), angle.sin())
     for ear in 0..2 {
       real[ear] += F64(stereo[2 * i + ear]) * cosine * 2.0 / F64(pairs)
@@ -126,7 +131,7 @@ test "a hum that was saved earlier is centered" {
   expect_centered_and_whole(hum_in(play_rest(Player.open(copy saved_hum)), 60.0))
 }
 
-// The rest of these tests are of any tone with at least half of its band's power.
+// The next tests are of any tone with at least half of its band's power.
 
 type Hertz = Int where 20 <= it <= 20_000
 type Percent = Int where 50 <= it <= 99
@@ -277,4 +282,65 @@ test "a tone in the top band, where compression is coarsest, is centered and ste
   stereo = play_rest(Player.open(recording))
   expect_centered(hum_in(stereo, hertz))
   expect_unwavering(stereo, recording, hertz)
+}
+
+// The rest are of a tone in front whose pitch swings up and down, as a fan's might. The swing is in
+// hertz each way, and the period is in seconds.
+data Wandering { hertz: F64, swing: F64, period: F64, share: Percent }
+
+fn Wandering.phase_at(self, moment: Int) -> F64 {
+  seconds = F64(moment) / 48_000.0
+  tau * @hertz * seconds - @swing * @period * (tau * seconds / @period).cos()
+}
+
+fn Wandering.peak(self) -> F64 { peak_for_share(@hertz, @share) }
+
+fn Wandering.heard(self, seed: Int = 1, allowance: AmpleAllowance = 2_048) -> Hum {
+  peak = @peak()
+  tone = List.filled_by(length, i => F32(peak * @phase_at(i).sin()))
+  player = open(mix(place(tone, 0.0), rumble(seed)), Options { allowance })
+  hum_along(play_rest(player), i => @phase_at(i))
+}
+
+// README.md's limits on how far a steady tone's pitch may swing.
+fn most_swing(share: Percent) -> F64 {
+  if share < 70 { 0.25 } else { 0.75 }
+}
+
+type Tenths = Int where 1 <= it <= 100
+
+test "a tone whose pitch wanders a little is centered" (
+  whole_hertz: Hertz,
+  share: Percent,
+  period: Tenths,
+  allowance: AmpleAllowance,
+  seed: u16,
+) {
+  set_time_limit(120s)
+  tone = Wandering {
+    hertz: F64(whole_hertz),
+    swing: most_swing(share),
+    period: F64(period) / 10.0,
+    share,
+  }
+
+  expect_centered(tone.heard(seed, allowance))
+}
+
+test "the weakest tone for each limit is centered as it wanders, even across the edge of a band" {
+  share: Percent = each(50, 70)
+  (hertz, period) = (each(60.0, 93.75, 220.0, 375.0, 1_000.0), each(0.5, 1.0, 2.0))
+  expect_centered(Wandering { hertz, swing: most_swing(share), period, share }.heard())
+}
+
+test "a fan that wanders by 0.1% at 1,000 Hz, or 1% at 220 Hz, is centered" {
+  (hertz, swing) = each((1_000.0, 1.0), (220.0, 2.2))
+  expect_centered(Wandering { hertz, swing, period: 2.0, share: 70 }.heard())
+}
+
+// Wash may push these aside, as README.md says.
+test "a tone that wanders too far to be steady still keeps its strength" {
+  (hertz, swing) = each((1_000.0, 10.0), (220.0, 6.6))
+  tone = Wandering { hertz, swing, period: 2.0, share: 70 }
+  expect gain_in_decibels(tone.heard().strength(), tone.peak()).is_near(0.0, 1.0)
 }
