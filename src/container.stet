@@ -78,8 +78,8 @@ pub proof fn frames_are_kept(before: [u8], after: [u8], allowance: Allowance) {
 // Fills in the space that was left for the header, and adds the checksum.
 pub fn seal(header: Header, edit bytes: List<u8>) {
   require bytes.size >= header_size
-  proved require bytes.size == header.offset_of(header.frame_count())
-  claim is_recording(bytes, header)
+  claim if old bytes.size == header.offset_of(header.frame_count()) { is_recording(bytes, header) }
+  claim bytes.size == old bytes.size + checksum_size
   claim bytes[header_size..old bytes.size] == (old bytes)[header_size..]
 
   bytes[..4].copy_from(magic)
