@@ -15,6 +15,14 @@ test "each step rounds to itself" {
   for spread, diffuseness in diffusenesses { expect spread_of(diffuseness) == spread }
 }
 
+test "a diffuseness is stored within 0.1, until it counts as pure wash" {
+  for percent in 0..=100 {
+    measured = F32(percent) / 100.0
+    stored = diffusenesses[spread_of(measured)]
+    expect if percent < 84 { stored.is_near(measured, 0.1) } else { stored == 1.0 }
+  }
+}
+
 test "the player finds the clues that the encoder chose" (
   percents: [Percent; band_count],
   levels: Levels,

@@ -57,3 +57,13 @@ test "a lone source has the same gains whether or not it's a tone" (head: Head) 
   usual = gains(ahead, 0.0, left_ear(head))
   expect usual.for_steadiness(1.0) == usual
 }
+
+// The product of two unit vectors can round to just over 1.
+test "a source right at one ear has finite gains" {
+  ears = List.filled_by(1_000, i => left_ear(Head { yaw: F64(i), pitch: 0.4, roll: F64(i) / 7.0 }))
+  expect ears.any(ear => ear.dot(ear) > 1.0)
+  for ear in ears {
+    Gains { left, right, wash } = gains(ear, 0.0, ear)
+    expect left.is_finite() and right.is_finite() and wash.is_finite()
+  }
+}

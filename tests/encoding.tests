@@ -1,4 +1,4 @@
-import dirac { Allowance, Encoder, Options }
+import dirac { Allowance, Encoder, Layout, Options }
 import ./scenes { noise, place }
 
 type Length = Int where 0 <= it <= 2_500
@@ -10,15 +10,16 @@ test "the size depends only on the length and the allowance" {
   expect encoded.size == 22 + frames * (allowance / 8)
 }
 
-test "it doesn't matter how the samples are cut into pieces" (cuts: [Length; 3]) {
-  samples = place(noise(2_500), 30.0)
-  var encoder = Encoder(48_000), done = 0
+test "it doesn't matter how the samples are cut into pieces" (cuts: [Length; 3], layout: Layout) {
+  (samples, options) = (place(noise(2_500), 30.0), Options { layout })
+  var encoder = Encoder(48_000, options), done = 0
   for cut in cuts.sorted() + [2_500] {
     encoder.push(samples[4 * done..4 * cut])
     done = cut
+    expect encoder.length() == done
   }
 
-  expect encoder.finish() == dirac.encode(samples, 48_000)
+  expect encoder.finish() == dirac.encode(samples, 48_000, options)
 }
 
 test "a piece with a bad sample is refused whole" {

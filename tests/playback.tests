@@ -1,5 +1,5 @@
 import dirac { Allowance, Head, Options, Player }
-import ./scenes { decibels, difference, ears, noise, open, place, play_rest, wash }
+import ./scenes { correlation, decibels, difference, ears, noise, open, place, play_rest, wash }
 
 type Length = Int where 0 <= it <= 2_500
 
@@ -81,4 +81,41 @@ test "nothing is left after seeking to the end" {
   var player = open(wash(each(0, 1_024, 1_500)))
   player.seek(player.length())
   expect play_rest(player).is_empty()
+}
+
+test "nothing that was played before a seek is heard after it" (
+  played: Length,
+  position: Length,
+  head: Head,
+) {
+  var fresh = open(wash(2_500)), used = open(wash(2_500))
+  var skipped = List.filled(2 * played, F32(0))
+  _ = used.play(head, edit skipped)
+
+  fresh.seek(position)
+  used.seek(position)
+  expect play_rest(used) == play_rest(fresh)
+}
+
+test "a turn is complete within 2,048 samples, wherever it starts" (
+  start: Length,
+  from: Head,
+  to: Head,
+) {
+  var player = open(place(noise(5_000), 37.0, 20.0))
+  expected = play_rest(player, to)[2 * (start + 2_048)..]
+
+  var before = List.filled(2 * start, F32(0))
+  _ = player.play(from, edit before)
+  expect play_rest(player, to)[2 * 2_048..] == expected
+}
+
+// At this allowance, most of a hiss is played as noise that the player makes up.
+test "two recordings don't share their noise" {
+  played = [1, 2].map(seed => play_rest(open(place(noise(20_000, seed), 90.0), Options {
+    allowance: 512,
+  })))
+
+  together = List.filled_by(2 * 20_000, i => played[i % 2][i / 2 * 2])
+  expect correlation(together).abs() < 0.05
 }

@@ -1,0 +1,39 @@
+import random
+import ./analysis { Estimate }
+import ./bands { band_count }
+import ./pulses
+
+const left = Vector { front: 0.0, left: 1.0, up: 0.0 }
+
+// A frame of noise from everywhere, which is silent if its size is 0.
+fn wash_frame(size: F64) -> Frame {
+  var rng = random.new(1), spectrum = pulses.silent_spectrum, bytes = List<u8>()
+  for bin in 0..frame_size { spectrum[bin] = F32(size * rng.normal()) }
+  frame.write(
+    spectrum,
+    [Estimate { intensity: left, diffuseness: 1.0 }; band_count],
+    2_048,
+    edit bytes,
+  )
+  frame.read(bytes, 2_048)
+}
+
+// Renders a frame of each size, and returns what the last one gives.
+fn render_sizes(sizes: [F64]) -> Stereo {
+  var renderer = Renderer(), out: Stereo = [0.0; 2 * frame_size]
+  for size in sizes {
+    renderer.render(wash_frame(size), tones.no_tones, left, edit out)
+  }
+
+  out
+}
+
+test "wash fades into a silence, and isn't cut off" {
+  out = render_sizes([1.0, 1.0, 0.0])
+  expect out[..32].any(sample => sample.abs() > 0.5)
+  expect out[out.size - 16..].all(sample => sample.abs() < 0.01)
+}
+
+test "no echo of a sound is left for after a silence" {
+  expect render_sizes([1.0, 1.0, 0.0, 1e-4]) == render_sizes([1e-4])
+}
