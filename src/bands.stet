@@ -39,8 +39,6 @@ pub fn measure_levels(spectrum: Spectrum) -> Levels {
 
   var levels = silent_levels
   for band in 0..band_count {
-    invariant if every value in spectrum { value == 0.0 } { levels == silent_levels }
-
     // Zeros would measure as level 0 anyway, but a proof can't see that through `math.dot`.
     (start, end) = bins(band)
     if spectrum[start..end].all(value => value == 0.0) { continue }

@@ -198,7 +198,6 @@ inline fn write_spreads(clues: Clues, levels: Levels, edit writer: Writer) {
   claim written(writer) == written(old writer) + spreads_code(clues, levels, 0)
 
   for band, clue in clues {
-    invariant writer.position() <= (old writer).position() + band * spread_bits
     invariant written(writer) + spreads_code(clues, levels, band)
       == written(old writer) + spreads_code(clues, levels, 0)
 
@@ -245,7 +244,6 @@ pub fn read(edit reader: Reader, levels: Levels, allowance: Allowance) -> Clues 
         and directions_code(chosen, 0).is_prefix_of(reader.rest())
     }
   } by {
-    prove spreads_code(chosen, levels, 0).is_prefix_of((old reader).rest())
     spreads_decide_cut(clues, chosen, allowance)
   }
 
@@ -267,10 +265,6 @@ inline fn read_spreads(edit reader: Reader, levels: Levels) -> Clues {
 
   var clues = [no_clue; band_count]
   for band, level in levels {
-    invariant every other in 0..band_count {
-      levels[other] > 0 or clues[other].spread == max_spread
-    }
-
     invariant every chosen: Clues {
       if spreads_code(chosen, levels, 0).is_prefix_of(start) {
         (every done in 0..band {
@@ -303,7 +297,6 @@ inline fn read_directions(edit reader: Reader, edit clues: Clues) {
   }
 
   for band in 0..band_count {
-    invariant has_same_spreads(clues, old clues) and has_same_precisions(clues, old clues)
     invariant every chosen: Clues {
       if has_same_precisions(old clues, chosen) and directions_code(chosen, 0).is_prefix_of(start) {
         (every done in 0..band {

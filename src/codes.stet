@@ -49,7 +49,6 @@ pub inline fn put(edit writer: Writer, value: Int, n: Int) {
   writer.put(value, n)
   proof written_number_has_bits(writer, (old writer).position(), n)
   prove if 0 <= value < 1 << n { u64.wrap(value) % pow2(n) == value }
-  prove written(writer)[..(old writer).position()] == written(old writer)
 }
 
 // Returns how many bits `put_up_to` takes.
@@ -82,9 +81,7 @@ pub fn finish(take writer: Writer, size: Size) -> List<u8> {
   spec before = writer
   var bytes = writer.finish()
   prove bytes.size <= size and written(before).is_prefix_of(bits_in(bytes))
-  spec whole = bytes
   bytes.grow_to(size, 0)
-  proof bits_split(bytes, whole.size)
   bytes
 }
 

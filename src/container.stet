@@ -62,19 +62,6 @@ pub spec fn has_silent_frame(bytes: [u8], allowance: Allowance, index: Int) -> B
   index >= 0 and end <= bytes.size and frame.holds_silence(bytes[start..end])
 }
 
-// A silent frame stays silent while the header is filled in or more is added.
-pub proof fn frames_are_kept(before: [u8], after: [u8], allowance: Allowance) {
-  require header_size <= before.size <= after.size,
-    after[header_size..before.size] == before[header_size..]
-  claim every index: Int {
-    if has_silent_frame(before, allowance, index) { has_silent_frame(after, allowance, index) }
-  } by {
-    start = header_size + index * frame.byte_size(allowance)
-    end = start + frame.byte_size(allowance)
-    prove after[start..end] == before[start..end]
-  }
-}
-
 // Fills in the space that was left for the header, and adds the checksum.
 pub fn seal(header: Header, edit bytes: List<u8>) {
   require bytes.size >= header_size

@@ -40,7 +40,6 @@ pub fn write(spectrum: Spectrum, estimates: Estimates, allowance: Allowance, edi
   spec before = out
   end = out.size + byte_size(allowance)
   var writer = Writer.append_to(replace(edit out, []))
-  prove written(writer) == bits_in(before)
 
   levels = bands.measure_levels(spectrum)
   chosen = clues.choose(estimates, levels, allowance)

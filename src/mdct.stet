@@ -43,6 +43,7 @@ pub simd fn forward(earlier: Block, later: Block, edit spectrum: Block) {
   claim if is_silent(earlier) and is_silent(later) { is_silent(spectrum) }
 
   for i in 0..half {
+    // The spectrum is filled from the middle outward.
     invariant if is_silent(earlier) and is_silent(later) {
       every bin in half - i..half + i { spectrum[bin][0] == 0.0 }
     }
@@ -140,8 +141,6 @@ simd fn cosine_transform(edit block: Block) {
   fft_pass(edit points, 1)
 
   for i in 0..half {
-    invariant if is_silent(old block) { is_silent(block) }
-
     // It leaves each result at the index that has the same octal digits in reverse.
     point = rotate(points[i % 8 * 64 + i / 8 % 8 * 8 + i / 64], after_fft[i])
     for k in 0..4 { block[2 * i][k] = point[k] }
@@ -156,11 +155,7 @@ simd fn fft_pass(edit points: [Complex; half], stride: Int) {
 
   groups = 64 / stride
   for group in 0..groups {
-    invariant if are_zero(old points) { are_zero(points) }
-
     for i in 0..stride {
-      invariant if are_zero(old points) { are_zero(points) }
-
       butterfly(edit points, group * 8 * stride + i, stride, i * groups)
     }
   }
@@ -184,8 +179,6 @@ inline fn butterfly(edit points: [Complex; half], first: Int, stride: Int, twidd
 
   (evens, odds) = (four_point_dft(sums), four_point_dft(differences))
   for n in 0..4 {
-    invariant if are_zero(old points) { are_zero(points) }
-
     var even = evens[n], odd = odds[n]
     if twiddle != 0 {
       even = rotate(even, within_fft[2 * n * twiddle])

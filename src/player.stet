@@ -99,10 +99,6 @@ pub fn Player.play(edit self, head: Head, edit out: [F32]) -> Size {
     start = @position % frame_size
     piece = min(frame_size - start, count - done)
     out[2 * done..2 * (done + piece)].copy_from(@rendered[2 * start..2 * (start + piece)])
-    prove every i in 2 * done..2 * (done + piece) {
-      (old @position + i / 2) / frame_size == @position / frame_size
-    }
-
     done += piece
     @position += piece
   }

@@ -100,7 +100,6 @@ pub simd fn Pulses.write(self, spectrum: Spectrum, edit writer: Writer) {
   spec splits_start = writer.position()
   for node in 1..frame_size {
     invariant writer.position() == splits_start + split_bits(@sums, node)
-    invariant written(old writer).is_prefix_of(written(writer))
 
     codes.put_up_to(edit writer, @sums[2 * node], @sums[node])
   }
@@ -108,7 +107,6 @@ pub simd fn Pulses.write(self, spectrum: Spectrum, edit writer: Writer) {
   spec signs_start = writer.position()
   for group in 0..group_count {
     invariant writer.position() == signs_start + sign_bits(@sums, group)
-    invariant written(old writer).is_prefix_of(written(writer))
 
     bins = occupied(@sums, frame_size + 32 * group)
     negatives = masks.bitmask_x32(k => spectrum[32 * group + k] < 0.0)

@@ -48,14 +48,7 @@ pub fn Track.add(edit self, block: Block) {
   @earlier = block
 
   for bin in 0..frame_size { pressure[bin] = spectra[bin][0] }
-  prove if mdct.is_silent(spectra) {
-    every value in pressure { value == 0.0 }
-  }
-
   frame.write(pressure, @analyzer.estimate(spectra), @allowance, edit @out)
-
-  proof container.frames_are_kept(old @out, @out, @allowance)
-  prove if mdct.is_silent(spectra) { has_silent_frame(@out, @allowance, @was_silent.size) }
   @was_silent = proof_only(@was_silent + [mdct.is_silent(block)])
 }
 
@@ -67,6 +60,5 @@ pub fn Track.seal(take self, header: Header) -> List<u8> {
 
   var bytes = take @out
   container.seal(header, edit bytes)
-  proof container.frames_are_kept(old @out, bytes, header.allowance)
   bytes
 }

@@ -26,12 +26,7 @@ pub proof fn bits_tell_number(a: Int, b: Int, n: Int) {
   claim a == b
   decreases n
 
-  if n > 0 {
-    prove bits_of(a, n)[0] == a % 2 and bits_of(b, n)[0] == b % 2
-    prove bits_of(a, n)[1..] == bits_of(a / 2, n - 1)
-      and bits_of(b, n)[1..] == bits_of(b / 2, n - 1)
-    bits_tell_number(a / 2, b / 2, n - 1)
-  }
+  if n > 0 { bits_tell_number(a / 2, b / 2, n - 1) }
 }
 
 proof fn peek_has_number(reader: Reader, n: Int) {
@@ -73,8 +68,5 @@ pub proof fn bits_tell_bytes(a: [u8], b: [u8]) {
 
   prove every at in 0..a.size { a[at] == b[at] } by {
     prove every i in 0..8 { bits_in(a)[8 * at + i] == bits_in(b)[8 * at + i] }
-    low_bits.same_bits_give_same_number(a, 8 * at, b, 8 * at, 8)
-    low_bits.byte_is_number(a, at)
-    low_bits.byte_is_number(b, at)
   }
 }

@@ -16,8 +16,6 @@ proof fn indexes_differ(a: Point, b: Point, radius: Radius) {
   rings_follow(b_ring, a_ring)
   rings_follow(a_ring, radius + 1)
   rings_follow(b_ring, radius + 1)
-  prove (a.up < 0) == (b.up < 0)
-  prove a_ring == b_ring
 }
 
 proof fn rings_follow(inner: Int, outer: Int) {
