@@ -129,6 +129,11 @@ fn Player.render_next(edit self, head: Head) {
   claim is_playing(self, old @bytes, old @header) and @position == old @position
   claim @next_frame == old @next_frame + 1
 
+  // Precisions aren't stored, so they're only right if the allowance is exactly the encoder's.
+  claim before frame.read(bytes, allowance) {
+    allowance == old @header.allowance and bytes == (old self).frame_bytes(old @next_frame)
+  }
+
   @find_tones()
   next = frame.read(@frame_bytes(@next_frame), @header.allowance)
   @renderer.render(next, @steadiness, stereo.left_ear(head), edit @rendered)
@@ -151,6 +156,7 @@ fn Player.find_tones(edit self) {
 
 fn Player.frame_bytes(self, index: Size) -> [u8] {
   require index < @header.frame_count()
+  claim result == @bytes[18 + index * (@header.allowance / 8)..][..@header.allowance / 8]
   claim if has_silent_frame(@bytes, @header.allowance, index) { frame.holds_silence(result) }
 
   @bytes[@header.offset_of(index)..@header.offset_of(index + 1)]

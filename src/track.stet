@@ -42,6 +42,8 @@ pub fn Track.new(allowance: Allowance) -> Track {
 // Writes the frame that this block completes.
 pub fn Track.add(edit self, block: Block) {
   claim @was_silent == old @was_silent + [mdct.is_silent(block)] and @allowance == old @allowance
+  claim @out.starts_with(old @out)
+  claim before frame.write(_, _, allowance, _) { allowance == old @allowance }
 
   var spectra = mdct.silent_block, pressure = pulses.silent_spectrum
   mdct.forward(@earlier, block, edit spectra)
@@ -56,6 +58,7 @@ pub fn Track.add(edit self, block: Block) {
 pub fn Track.seal(take self, header: Header) -> List<u8> {
   proved require header.allowance == @allowance and header.frame_count() == @was_silent.size
   claim container.is_recording(result, header)
+  claim result[container.header_size..old @out.size] == (old @out)[container.header_size..]
   claim has_silent_frames(result, header.allowance, old @was_silent)
 
   var bytes = take @out
