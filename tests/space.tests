@@ -173,6 +173,12 @@ test "FuMa plays as AmbiX does" {
   expect decibels(expected, difference(actual, expected)) > 50.0
 }
 
+test "a FuMa source is in its place at the default allowance" {
+  var fuma = List<F32>()
+  for sample in noise(length) { fuma.extend([sample / F32(2).sqrt(), 0.0, sample, 0.0]) }
+  expect heard_angle(play_rest(open(fuma, Options { layout: :fuma }))).is_near(90.0, 0.1)
+}
+
 test "the faintest and the loudest sounds keep their level" {
   sound = each(List.filled(length, F32(16)), noise(length).map(sample => sample * 1e-5))
   stereo = play_rest(open(place(sound, 30.0), Options { allowance: each(512, 16_384) }))
