@@ -1,8 +1,9 @@
 // Wash that isn't a broad hiss, such as a room's boom or the rumble of distant traffic.
 
+import dirac { Allowance, Options }
 import math { pi, tau }
 import random
-import ./scenes { decibels, ears, open, play_rest }
+import ./scenes { Pose, correlation, decibels, ears, open, play_rest }
 
 const length = 8 * 48_000
 
@@ -34,4 +35,29 @@ test "a boom from all around reaches both ears equally" {
   (hertz, width) = each((0.0, 25.0), (70.0, 25.0), (120.0, 25.0), (250.0, 25.0), (1_000.0, 30.0))
   (left, right) = ears(play_rest(open(boom(hertz, width))))
   expect decibels(left, right).is_near(0.0, 1.0)
+}
+
+type Semitones = Int where 0 <= it < 120  // Above 20 Hz, so that each octave is drawn as often.
+type Multiple = Int where 1 <= it <= 4
+
+// README.md's limit. Anything narrower is more like a tone whose pitch wanders.
+fn least_width(hertz: F64) -> F64 { max(25.0, 0.03 * hertz) }
+
+// Narrow noise changes slowly, so over eight seconds chance alone can put the ears 1.5 dB apart.
+test "wash of any pitch surrounds the head, and keeps its loudness" (
+  pitch: Semitones,
+  wider: Multiple,
+  pose: Pose,
+  allowance: Allowance,
+  seed: u16,
+) {
+  set_time_limit(120s)
+  hertz = 20.0 * (F64(pitch) / 12.0).exp2()
+  samples = boom(hertz, F64(wider) * least_width(hertz), seed)
+  stereo = play_rest(open(samples, Options { allowance }), pose.head())
+
+  (left, right) = ears(stereo)
+  expect decibels(left, right).is_near(0.0, 2.0)
+  expect correlation(stereo).abs() < 0.5
+  expect decibels(stereo, List.filled_by(length, i => samples[4 * i])).is_near(0.0, 1.0)
 }
