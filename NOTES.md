@@ -2,7 +2,8 @@
 
 ## Open questions about the spec
 - **How long does a tone have to last to be steady?** We take about a second. A shorter one can still be pushed aside, as README.md says.
-- **Should a tone whose pitch wanders, as a fan's does, count as steady?** We promise only the small swings that README.md gives, which are under 1 Hz. A wider one can be pushed aside by several dB. Keeping it in place would take a player that follows a tone's pitch.
+- **Should a tone whose pitch wanders, as a fan's does, count as steady?** We promise only the small swings that README.md gives, which are under 1 Hz. A wider one can be pushed aside by several dB. Keeping it in place, unchanged, would take a player that follows a tone's pitch.
+- **Which is worse for a short or wandering tone: to lean to one side, or to flutter?** The player can't tell it from narrow wash. We let it lean where its band is mostly direct, and flutter where its band is mostly wash. Without the test of diffuseness in `wash_sign`, fans would be centered within 1 dB, and would all flutter. Someone should listen.
 - **Is the mirror image of a tone heard over mirrored wash, or the same wash?** We take mirrored. Over the same wash, chance in the stored clues puts about one pair in a hundred 5 to 8 degrees apart, over four seconds. Those are tones below about 400 Hz.
 
 ## Rules that must always hold
@@ -14,7 +15,7 @@
 6. A sound stays where it was in the world, and as loud as it was, while the head turns. README.md says how exactly, for each allowance.
 7. A damaged recording is refused, and no recording can crash the player.
 8. Wash never pushes a tone that stands out in its band to one side, whichever way the head turns. README.md says which tones those are.
-9. A tone stays a tone, and wash stays all around.
+9. A tone stays a tone, and wash stays all around. README.md says what happens to a sound that's between the two.
 
 ## Other rules
 - Stereo is panned by level, with no model of a head. So a source in front and its mirror image behind sound the same until the head turns.
@@ -23,6 +24,7 @@
 - An allowance is rounded down to whole bytes, and every frame is padded to that size, even a silent one.
 - Directions take at most a quarter of a frame. If they'd need more, all of them get coarser together. The most diffuse bands store no direction.
 - What there are no bits for is played as noise of about the right level, starting with the highest bands.
+- A click that has no direction can have a faint echo up to 21 ms before it, even at the largest allowance.
 - A new head angle fades in over the next whole frame, so a turn is complete within 2,048 samples.
 - A band has one direction, so two sounds that share a band are heard as one wider sound.
 - The wash within about 60 Hz of a steady tone is heard where the tone is, from up to a second before the tone until a second after it.

@@ -136,7 +136,7 @@ fn Player.render_next(edit self, head: Head) {
 
   @find_tones()
   next = frame.read(@frame_bytes(@next_frame), @header.allowance)
-  @renderer.render(next, @steadiness, stereo.left_ear(head), edit @rendered)
+  @renderer.render(next, @next_frame, @steadiness, stereo.left_ear(head), edit @rendered)
   @next_frame += 1
 }
 

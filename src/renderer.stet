@@ -2,6 +2,7 @@
 
 import math
 import ./bands
+import ./clues { Clue }
 import ./decorrelator { Decorrelator }
 import ./directions { Vector }
 import ./frame { Frame }
@@ -25,10 +26,11 @@ pub fn Renderer.new() -> Renderer {
 }
 
 // Gives the samples that this frame shares with the one before it. If the head has turned between
-// them, their overlap fades from one angle to the other.
+// them, their overlap fades from one angle to the other. `index` is its place in the recording.
 pub simd fn Renderer.render(
   edit self,
   frame: Frame,
+  index: Size,
   steadiness: Steadiness,
   left_ear: Vector,
   edit out: Stereo,
@@ -47,7 +49,8 @@ pub simd fn Renderer.render(
   // The block's channels are the left ear, the right ear, the wash and a spare.
   var block = mdct.silent_block
   for band, clue in frame.clues {
-    gains = stereo.gains(clue.direction, clue.diffuseness(), left_ear)
+    var gains = stereo.gains(clue.direction, clue.diffuseness(), left_ear)
+    gains.wash *= wash_sign(clue, index)
     (start, end) = bands.bins(band)
     for bin in start..end { block[bin] = pan(frame.spectrum[bin], gains) }
 
@@ -75,6 +78,13 @@ pub simd fn Renderer.render(
     out[2 * i] = block[i][0] + wash[i]
     out[2 * i + 1] = block[i][1] - wash[i]
   }
+}
+
+// At any one frequency the decorrelator only shifts the phase, so narrow wash would add to one ear
+// and take from the other. Reversing it in every other frame evens that out. It would also make a
+// tone that isn't steady flutter, so it's only done where a band is mostly wash.
+inline fn wash_sign(clue: Clue, index: Size) -> F32 {
+  if clue.diffuseness() > 0.5 and index % 2 == 1 { -1.0 } else { 1.0 }
 }
 
 inline fn pan(value: F32, gains: Gains) -> Row {

@@ -18,11 +18,11 @@ fn wash_frame(size: F64) -> Frame {
   frame.read(bytes, 2_048)
 }
 
-// Renders a frame of each size, and returns what the last one gives.
+// Renders a frame of each size, and returns what the last one gives, which is always frame 9.
 fn render_sizes(sizes: [F64]) -> Stereo {
   var renderer = Renderer(), out: Stereo = [0.0; 2 * frame_size]
-  for size in sizes {
-    renderer.render(wash_frame(size), tones.no_tones, left, edit out)
+  for i, size in sizes {
+    renderer.render(wash_frame(size), 10 - sizes.size + i, tones.no_tones, left, edit out)
   }
 
   out

@@ -295,11 +295,14 @@ fn Wandering.phase_at(self, moment: Int) -> F64 {
 
 fn Wandering.peak(self) -> F64 { peak_for_share(@hertz, @share) }
 
-fn Wandering.heard(self, seed: Int = 1, allowance: AmpleAllowance = 2_048) -> Hum {
+fn Wandering.played(self, seed: Int = 1, allowance: AmpleAllowance = 2_048) -> List<F32> {
   peak = @peak()
   tone = List.filled_by(length, i => F32(peak * @phase_at(i).sin()))
-  player = open(mix(place(tone, 0.0), rumble(seed)), Options { allowance })
-  hum_along(play_rest(player), i => @phase_at(i))
+  play_rest(open(mix(place(tone, 0.0), rumble(seed)), Options { allowance }))
+}
+
+fn Wandering.heard(self, seed: Int = 1, allowance: AmpleAllowance = 2_048) -> Hum {
+  hum_along(@played(seed, allowance), i => @phase_at(i))
 }
 
 // README.md's limits on how far a steady tone's pitch may swing.
@@ -343,4 +346,15 @@ test "a tone that wanders too far to be steady still keeps its strength" {
   (hertz, swing) = each((1_000.0, 10.0), (220.0, 6.6))
   tone = Wandering { hertz, swing, period: 2.0, share: 70 }
   expect gain_in_decibels(tone.heard().strength(), tone.peak()).is_near(0.0, 1.0)
+}
+
+// Wash that's reversed in every other frame would put another tone a bin away on each side.
+test "a tone that wanders too far to be steady doesn't flutter" {
+  (hertz, swing) = each((1_000.0, 10.0), (220.0, 6.6))
+  tone = Wandering { hertz, swing, period: 2.0, share: 70 }
+  stereo = tone.played()
+  for beside in [hertz - hertz_per_bin, hertz + hertz_per_bin] {
+    flutter = hum_along(stereo, i => Wandering { ..tone, hertz: beside }.phase_at(i))
+    expect gain_in_decibels(flutter.strength(), tone.peak()) < -20.0
+  }
 }
