@@ -1,6 +1,7 @@
 import crc
-import dirac { Head, Player }
+import dirac { Allowance, Head, Player }
 import random
+import /src/frame
 import ./scenes { decibels, difference, ears, play_rest, tone, wash }
 
 // 2,048 samples of 300 Hz from the left and 5,000 Hz from the right, saved by the first version.
@@ -11,6 +12,37 @@ test "a recording that was saved earlier still plays" {
   (low, high) = (tone(2_048, 300.0), tone(2_048, 5_000.0))
   expect decibels(low, difference(left, low)) > 20.0
   expect decibels(high, difference(right, high)) > 20.0
+}
+
+// Adds up all that the player finds in some frames of random bytes, each number with its own
+// weight. It leaves out the noise that fills empty bins, which the player is free to change.
+fn fingerprint(allowance: Allowance) -> F64 {
+  var rng = random.new(1), found = List<F32>()
+  for _ in 0..100 {
+    bytes = rng.bytes(allowance / 8)
+    contents = frame.read(bytes, allowance)
+    for band, clue in contents.clues {
+      found.extend([F32(contents.levels[band]), clue.diffuseness()])
+      found.extend([clue.direction.front, clue.direction.left, clue.direction.up])
+    }
+
+    for bin, count in frame.read_pulses(bytes, allowance) {
+      found.push(if count == 0.0 { 0.0 } else { contents.spectrum[bin].asinh() })
+    }
+  }
+
+  var total = 0.0
+  for number in found { total += F64(number) * rng.float() }
+  total
+}
+
+// The proofs only show that the encoder and the player agree, so both could change together. If
+// this fails, saved recordings would open and play wrongly. Give the format a new version, and keep
+// reading this one.
+test "every part of a frame means what it did in the first version" {
+  (allowance, expected) =
+    each((512, 71_947.53), (700, 74_447.49), (2_048, 86_864.80), (16_384, 99_919.71))
+  expect fingerprint(allowance).is_near(expected, 0.01)
 }
 
 test "random frames with a good checksum play as finite samples" (seed: u32, head: Head) {
