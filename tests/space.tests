@@ -113,6 +113,30 @@ test "a click keeps its place, and roughly its loudness" (
   }
 }
 
+// README.md's limits on how long ago a moving source was where it's heard, in seconds.
+table most_lag(hertz: Hertz) -> F64 {
+  20..=399    => 0.2
+  400..=4_599 => 0.1
+  else        => 0.0
+}
+
+type DegreesPerSecond = Int where 0 <= it <= 360
+
+test "a moving source is heard where it is, or a little behind that" (
+  hertz: Hertz,
+  speed: DegreesPerSecond,
+) {
+  // It circles to the left, and passes in front after a second.
+  var scene = List<F32>()
+  for i, sample in tone(52_000, F64(hertz)) {
+    around = (F64(speed) * F64(i - 48_000) / 48_000.0).to_radians()
+    scene.extend([sample, sample * F32(around.sin()), 0.0, sample * F32(around.cos())])
+  }
+
+  heard = F64(heard_angle(play_rest(open(scene))[2 * 46_000..2 * 50_000]))
+  expect -F64(speed) * most_lag(hertz) - 3.0 < heard < 3.0
+}
+
 test "a source overhead is at the left ear when the head tilts right" {
   player = open(place(noise(length), 0.0, 90.0))
   expect heard_angle(play_rest(player)).is_near(0.0, 0.1)
