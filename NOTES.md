@@ -4,6 +4,7 @@
 - **How long does a tone have to last to be steady?** We take about a second. A shorter one can still be pushed aside, as README.md says.
 - **Should a tone whose pitch wanders, as a fan's does, count as steady?** We promise only the small swings that README.md gives, which are under 1 Hz. A wider one can be pushed aside by several dB. Keeping it in place, unchanged, would take a player that follows a tone's pitch.
 - **Which is worse for a short or wandering tone: to lean to one side, or to flutter?** The player can't tell it from narrow wash. We let it lean where its band is mostly direct, and flutter where its band is mostly wash. Without the test of diffuseness in `wash_sign`, fans would be centered within 1 dB, and would all flutter. Someone should listen.
+- **Does a tone have to survive however faint it is beside the other bands?** We promise 30 dB. More takes a larger allowance, or a new format that keeps some bits for each band's peak.
 - **Is the mirror image of a tone heard over mirrored wash, or the same wash?** We take mirrored. Over the same wash, chance in the stored clues puts about one pair in a hundred 5 to 8 degrees apart, over four seconds. Those are tones below about 400 Hz.
 
 ## Rules that must always hold

@@ -284,6 +284,44 @@ test "a tone in the top band, where compression is coarsest, is centered and ste
   expect_unwavering(stereo, recording, hertz)
 }
 
+// Wash from everywhere, with this deviation in each bin.
+fn wash_of(deviations: [F64]) -> List<F32> {
+  var rng = random.new(1), samples = List<F32>(), overlap = mdct.no_overlap
+  while samples.size < 4 * length {
+    var block = mdct.silent_block
+    for bin, deviation in deviations {
+      for k, scale in [1.0, 0.577, 0.577, 0.577] {
+        block[bin][k] = F32(scale * deviation * rng.normal())
+      }
+    }
+
+    mdct.inverse(edit block, edit overlap)
+    for row in block { samples.extend(row) }
+  }
+
+  samples.truncate(4 * length)
+  samples
+}
+
+// The hiss takes nearly all of the bits. 30 dB is README.md's limit on how faint a tone may be.
+test "a faint tone is still a centered tone, under a loud hiss in every other band" {
+  (start, end) = bands.bins(each(0..bands.band_count))
+  hertz = (F64(start + end) / 2.0 * hertz_per_bin).round()
+
+  // The tone has half of its band's power.
+  (hiss, faint) = (0.1, 0.1 * 10.0.pow(-30.0 / 20.0))
+  in_band = faint * (1_024.0 / F64(end - start)).sqrt()
+  around = wash_of(List.filled_by(1_024, bin => if start <= bin < end { in_band } else { hiss }))
+
+  peak = faint * 2.0.sqrt()
+  hum = hum_in(play_rest(open(mix(place(sine(hertz, peak), 0.0), around))), hertz)
+  expect_centered(hum)
+
+  // The highest bands have the coarsest steps, and there the tone rounds to nothing in some frames.
+  most_lost = if hertz < 15_000.0 { 1.5 } else if hertz < 18_000.0 { 3.0 } else { 6.0 }
+  expect gain_in_decibels(hum.strength(), peak).is_near(0.0, most_lost)
+}
+
 // The rest are of a tone in front whose pitch swings up and down, as a fan's might. The swing is in
 // hertz each way, and the period is in seconds.
 data Wandering { hertz: F64, swing: F64, period: F64, share: Percent }
