@@ -6,6 +6,9 @@
 - **Which is worse for a short or wandering tone: to lean to one side, or to flutter?** The player can't tell it from narrow wash. We let it lean where its band is mostly direct, and flutter where its band is mostly wash. Without the test of diffuseness in `wash_sign`, fans would be centered within 1 dB, and would all flutter. Someone should listen.
 - **Does a tone have to survive however faint it is beside the other bands?** We promise 30 dB. More takes a larger allowance, or a new format that keeps some bits for each band's peak.
 - **Is the mirror image of a tone heard over mirrored wash, or the same wash?** We take mirrored. Over the same wash, chance in the stored clues puts about one pair in a hundred 5 to 8 degrees apart, over four seconds. Those are tones below about 400 Hz.
+- **Should a loop be seamless?** A hum or a deep rumble can tick at the join. The encoder takes a recording to start and end in silence, and a seek starts the wash afresh. A seamless loop would take an option that encodes and plays the end as leading into the start.
+- **Does a recording of a few milliseconds have to keep its loudness?** We take no. One of 5 ms can lose 2 dB at the default allowance and 6 dB at the least, since the noise that stands in for missing detail is spread over two whole frames.
+- **Is it acceptable that a low sound that moves is heard up to 0.2 seconds behind?** We take yes. With less averaging, low wash would seem to have a direction.
 
 ## Rules that must always hold
 1. Every frame fits its bit allowance.
