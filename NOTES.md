@@ -2,6 +2,8 @@
 
 ## Open questions about the spec
 - **Does a seek back from the tail loop again?** We take no. A seek to the loop's end or beyond ends the looping for good, as a release does. To loop again, open the recording again.
+- **Is a beep a lone source if it follows a sound from elsewhere with no pause?** We take no. Low bands average the two directions, so the beep can flutter for about 0.1 seconds. Mending that would change the bytes of recordings with no loop.
+- **Does rule 9 cover a tone that a small allowance has no bits for?** We take no, as README.md's limits on steady tones stand. At 512, a tone above 15 kHz in wash isn't stored, and is played as noise.
 
 ## Rules that must always hold
 1. Every frame fits its bit allowance.

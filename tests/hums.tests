@@ -1,6 +1,6 @@
 // Where a steady tone is heard when there's wash in its band.
 
-import dirac { Head, Options, Player }
+import dirac { Allowance, Head, Options, Player }
 import math { pi, tau }
 import random
 import /src/bands
@@ -117,10 +117,12 @@ test "rumble alone surrounds the head" {
   expect decibels(stereo, List.filled_by(length, i => samples[4 * i])).abs() < 1.0
 }
 
+fn pressure_only(sound: [F32]) -> List<F32> {
+  List.filled_by(4 * sound.size, i => if i % 4 == 0 { sound[i / 4] } else { 0.0 })
+}
+
 test "a tone with no direction stays a tone" {
-  pressure = sine(220.0)
-  stereo =
-    play_rest(open(List.filled_by(4 * length, i => if i % 4 == 0 { pressure[i / 4] } else { 0.0 })))
+  stereo = play_rest(open(pressure_only(sine(220.0))))
   expect hum_in(stereo, 220.0).strength().powi(2) / 2.0 * F64(length) >= 0.9 * F64(energy(stereo))
 }
 
@@ -137,6 +139,7 @@ type Hertz = Int where 20 <= it <= 20_000
 type Percent = Int where 50 <= it <= 99
 type Aside = Int where 0 <= it <= 90
 type AmpleAllowance = Int where 2_048 <= it <= 16_384
+type Moments = Int where 1 <= it <= 12_000
 
 const hertz_per_bin = 48_000.0 / 2_048.0
 
@@ -227,6 +230,70 @@ test "a tone and its mirror image are equally far out, and no farther than they 
 
   // Wash that's as strong as the tone may draw it more than halfway in, but not to the middle.
   for heard in [left, right] { expect F64(azimuth) / 4.0 - 5.0 < heard < F64(azimuth) + 5.0 }
+}
+
+// Flutter would move up to half of a tone's power away from its pitch. That's likeliest where the
+// band is mostly wash, so the tone may have no direction at all.
+fn expect_no_flutter(
+  hertz: F64,
+  share: Percent,
+  azimuth: Degrees?,
+  pose: Pose,
+  allowance: Allowance,
+  seed: Int,
+) {
+  tone = sine(hertz, peak_for_share(hertz, share))
+  scene = if azimuth is some(degrees) { place(tone, F64(degrees)) } else { pressure_only(tone) }
+  recording = dirac.encode(mix(scene, rumble(seed)), 48_000, Options { allowance })
+  heard = hum_in(play_rest(Player.open(recording), pose.head()), hertz)
+  stored = hum_in(play_plainly(recording), hertz)
+  expect gain_in_decibels(heard.strength(), stored.strength()).is_near(0.0, 0.25)
+}
+
+test "a steady tone with half of its band's power doesn't flutter, wherever it is" (
+  whole_hertz: Hertz,
+  share: Percent,
+  azimuth: Degrees?,
+  pose: Pose,
+  allowance: AmpleAllowance,
+  seed: u16,
+) {
+  set_time_limit(120s)
+  expect_no_flutter(F64(whole_hertz), share, azimuth, pose, allowance, seed)
+}
+
+test "the weakest steady tone doesn't flutter in any band, even if it has no direction" {
+  (start, end) = bands.bins(each(0..bands.band_count))
+  hertz = (F64(start + end) / 2.0 * hertz_per_bin).round()
+  pose = Pose { yaw: 0, pitch: 0, roll: 0 }
+  expect_no_flutter(hertz, 50, none, pose, 2_048, 1)
+
+  // The least allowance has no bits for a higher tone, so the recording doesn't hold it.
+  if hertz < 15_000.0 { expect_no_flutter(hertz, 50, none, pose, 512, 1) }
+}
+
+// What each ear gets is just the one channel, scaled, so there's no wash in it to flutter.
+test "a lone tone stays a tone, however short it is" (
+  whole_hertz: Hertz,
+  start: Moments,
+  duration: Moments,
+  azimuth: Degrees,
+  elevation: Degrees,
+  pose: Pose,
+  allowance: Allowance,
+) {
+  var beep = List.filled(24_000, F32(0))
+  beep[start..start + duration].copy_from(scenes.tone(duration + 1, F64(whole_hertz))[1..])
+  samples = place(beep, F64(azimuth), F64(elevation))
+  recording = dirac.encode(samples, 48_000, Options { allowance })
+
+  (left, right) = ears(play_rest(Player.open(recording), pose.head()))
+  (stored, _) = ears(play_plainly(recording)[..2 * beep.size])
+  kept = (math.dot(left, stored).powi(2) + math.dot(right, stored).powi(2)) / energy(stored)
+
+  // A small allowance can change its grid between frames, which pans a tone by up to 13 degrees.
+  most_lost: F32 = if allowance < 1_008 { 0.05 } else { 0.001 }
+  expect (kept / (energy(left) + energy(right))).is_near(1.0, most_lost)
 }
 
 // The narrowest bands are the hardest, and on these frequencies a tone's bins repeat exactly.
