@@ -6,6 +6,8 @@ pub module
 import ./src/clues
 import ./src/container
 import ./src/encoder
+import ./src/loop_encoder
+import ./src/loops
 import ./src/player
 import ./src/stereo
 
@@ -15,6 +17,11 @@ pub type Layout = encoder.Layout
 pub type Options = encoder.Options
 pub type BadSamples = encoder.BadSamples
 pub type Encoder = encoder.Encoder
+
+pub type Loop = loops.Loop
+pub type LoopOptions = loops.LoopOptions
+pub type BadLoop = loops.BadLoop
+pub type LoopEncoder = loop_encoder.LoopEncoder
 
 pub type Angle = stereo.Angle
 pub type Head = stereo.Head
@@ -38,6 +45,18 @@ pub fn encode(samples: [F32], sample_rate: SampleRate, options: Options = Option
   claim terminates
 
   var whole = Encoder(sample_rate, options)
+  whole.push(samples)
+  whole.finish()
+}
+
+// Compresses a whole recording that has a loop. To pass it a piece at a time, use a LoopEncoder.
+pub fn encode_loop(
+  samples: [F32],
+  sample_rate: SampleRate,
+  wanted: LoopOptions = LoopOptions {},
+  options: Options = Options {},
+) -> List<u8> fails BadSamples | BadLoop {
+  var whole = LoopEncoder(sample_rate, wanted, options)
   whole.push(samples)
   whole.finish()
 }

@@ -1,25 +1,29 @@
 // A whole recording, in which each number is little-endian:
 //
-//   4 bytes  "DIR1", where the 1 is the format's version
+//   4 bytes  "DIR1", where the 1 is the format's version, or "DIR2" if it has a loop
 //   2 bytes  each frame's allowance, in bits
 //   4 bytes  the sample rate
 //   8 bytes  the length, in samples of one channel
 //   frames   one for each 1,024 samples or part of that, and one more, since frames overlap
+//   24 bytes only in version 2: the loop's start, end and fade
 //   4 bytes  the CRC-32C of all that came before
 
 import crc
 import ./clues { Allowance }
 import ./frame
+import ./loops { Loop, LoopOptions }
 import ./mdct { frame_size }
 
 const magic = "DIR1"
+const loop_magic = "DIR2"
 const checksum_size = 4
+const loop_size = 24
 pub const header_size = 18
 
 // Samples of one channel in a second.
 pub type SampleRate = Int where 1 <= it <= 0xffff_ffff
 
-pub data Header { allowance: Allowance, sample_rate: SampleRate, length: Size }
+pub data Header { allowance: Allowance, sample_rate: SampleRate, length: Size, loop: Loop? = none }
 
 pub type Damaged = not_a_recording | bad_header | wrong_size | bad_checksum
 
@@ -27,7 +31,7 @@ Damaged is Shown {
   fn text(self) -> Text {
     match self {
       :not_a_recording => "this isn't a dirac recording, or is in a later format"
-      :bad_header => "the recording's allowance, sample rate or length is impossible"
+      :bad_header => "the recording's allowance, sample rate, length or loop is impossible"
       :wrong_size => "the recording is cut short, or has extra bytes at its end"
       :bad_checksum => "the recording doesn't match its checksum"
     }
@@ -76,6 +80,16 @@ pub fn seal(header: Header, edit bytes: List<u8>) {
   bytes.put_le32(crc.crc32c(0, bytes))
 }
 
+// Gives a loop to a recording that has none.
+pub fn add_loop(edit bytes: List<u8>, region: Loop) {
+  require bytes.size >= header_size + checksum_size
+
+  bytes.truncate(bytes.size - checksum_size)
+  bytes[..4].copy_from(loop_magic)
+  for number in [region.start, region.end, region.fade] { bytes.put_le64(u64(number)) }
+  bytes.put_le32(crc.crc32c(0, bytes))
+}
+
 // Checks a whole recording, and returns its header.
 pub fn check(bytes: [u8]) -> Header fails Damaged {
   claim if succeeds { result.offset_of(result.frame_count()) <= bytes.size }
@@ -84,15 +98,31 @@ pub fn check(bytes: [u8]) -> Header fails Damaged {
     if is_recording(bytes, header) { succeeds and result == header }
   }
 
-  if not bytes.starts_with(magic) { fail :not_a_recording }
+  has_loop = bytes.starts_with(loop_magic)
+  if not (has_loop or bytes.starts_with(magic)) { fail :not_a_recording }
   if bytes.size < header_size { fail :wrong_size }
   allowance = Allowance.of(bytes.load_le16(4)) else fail :bad_header
   sample_rate = SampleRate.of(bytes.load_le32(6)) else fail :bad_header
   length = Size.of(bytes.load_le64(10)) else fail :bad_header
 
-  found = Header { allowance, sample_rate, length }
-  end = found.offset_of(found.frame_count())
+  var found = Header { allowance, sample_rate, length }
+  var end = found.offset_of(found.frame_count())
+  if has_loop {
+    if bytes.size < end + loop_size { fail :wrong_size }
+    found.loop = read_loop(bytes[end..end + loop_size], length)
+    end += loop_size
+  }
+
   if bytes.size != end + checksum_size { fail :wrong_size }
   if bytes.load_le32(end) != crc.crc32c(0, bytes[..end]) { fail :bad_checksum }
   found
+}
+
+fn read_loop(bytes: [u8], length: Size) -> Loop fails Damaged {
+  require bytes.size == loop_size
+
+  start = Size.of(bytes.load_le64(0)) else fail :bad_header
+  end = Size.of(bytes.load_le64(8)) else fail :bad_header
+  fade = Size.of(bytes.load_le64(16)) else fail :bad_header
+  LoopOptions { start, end, fade }.for_length(length) catch _ { fail :bad_header }
 }

@@ -3,6 +3,7 @@
 import ./clues { Allowance }
 import ./container { Damaged, Header, SampleRate, has_silent_frame }
 import ./frame
+import ./loops { Loop }
 import ./mdct { frame_size }
 import ./renderer { Renderer, Stereo }
 import ./stereo { Head }
@@ -59,6 +60,7 @@ pub fn Player.open(take recording: List<u8>) -> Player fails Damaged {
 
 pub fn Player.length(self) -> Size { @header.length }
 pub fn Player.sample_rate(self) -> SampleRate { @header.sample_rate }
+pub fn Player.loop(self) -> Loop? { @header.loop }
 
 // Fills `out` with the next samples, left and right in turn, and returns how many pairs it played.
 // If the recording ends first, the rest of `out` is zeros.

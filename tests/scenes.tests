@@ -30,6 +30,15 @@ pub fn wash(length: Size) -> List<F32> {
   })
 }
 
+// Normal noise from everywhere, whose pressure has this deviation.
+pub fn normal_wash(length: Size, deviation: F64 = 0.1, seed: Int = 1) -> List<F32> {
+  var rng = random.new(seed)
+  List.filled_by(
+    4 * length,
+    i => F32(deviation * rng.normal() * if i % 4 == 0 { 1.0 } else { 0.577 }),
+  )
+}
+
 pub fn mix(a: [F32], b: [F32]) -> List<F32> { List.filled_by(a.size, i => a[i] + b[i]) }
 
 pub type Degrees = Int where -180 <= it <= 180
