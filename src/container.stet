@@ -5,8 +5,10 @@
 //   4 bytes  the sample rate
 //   8 bytes  the length, in samples of one channel
 //   frames   one for each 1,024 samples or part of that, and one more, since frames overlap
-//   24 bytes only in version 2: the loop's start, end and fade
+//   a loop   only in version 2
 //   4 bytes  the CRC-32C of all that came before
+//
+// A loop is its start, end and fade, in 8 bytes each, and then its seam (src/seam.stet).
 
 import crc
 import ./clues { Allowance }
@@ -47,6 +49,11 @@ pub fn Header.offset_of(self, index: Size) -> Int {
   header_size + index * frame.byte_size(@allowance)
 }
 
+// Returns how many bytes a loop's seam takes.
+pub fn seam_size(region: Loop, allowance: Allowance) -> Int {
+  (region.seam_end() - region.seam_start()) * frame.byte_size(allowance)
+}
+
 // Whether the bytes are laid out as above, with this header.
 pub spec fn is_recording(bytes: [u8], header: Header) -> Bool {
   end = 18 + ((header.length + 1_023) / 1_024 + 1) * (header.allowance / 8)
@@ -81,12 +88,13 @@ pub fn seal(header: Header, edit bytes: List<u8>) {
 }
 
 // Gives a loop to a recording that has none.
-pub fn add_loop(edit bytes: List<u8>, region: Loop) {
+pub fn add_loop(edit bytes: List<u8>, region: Loop, seam: [u8]) {
   require bytes.size >= header_size + checksum_size
 
   bytes.truncate(bytes.size - checksum_size)
   bytes[..4].copy_from(loop_magic)
   for number in [region.start, region.end, region.fade] { bytes.put_le64(u64(number)) }
+  bytes.extend(seam)
   bytes.put_le32(crc.crc32c(0, bytes))
 }
 
@@ -109,8 +117,9 @@ pub fn check(bytes: [u8]) -> Header fails Damaged {
   var end = found.offset_of(found.frame_count())
   if has_loop {
     if bytes.size < end + loop_size { fail :wrong_size }
-    found.loop = read_loop(bytes[end..end + loop_size], length)
-    end += loop_size
+    region = read_loop(bytes[end..end + loop_size], length)
+    found.loop = region
+    end += loop_size + seam_size(region, allowance)
   }
 
   if bytes.size != end + checksum_size { fail :wrong_size }

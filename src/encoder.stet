@@ -150,7 +150,7 @@ simd fn find_out_of_range(samples: [F32]) -> Size? {
   none
 }
 
-simd fn copy_as_ambix(samples: [F32], layout: Layout, edit rows: [Row]) {
+pub simd fn copy_as_ambix(samples: [F32], layout: Layout, edit rows: [Row]) {
   require samples.size == 4 * rows.size
   claim every i in 0..rows.size {
     if samples[4 * i] == 0.0 { rows[i][0] == 0.0 }

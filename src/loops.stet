@@ -1,4 +1,6 @@
-// The part of a recording that repeats. Every number here counts samples of one channel.
+// The part of a recording that repeats. Positions and lengths count samples of one channel.
+
+import ./mdct { frame_size }
 
 // The least that a loop repeats, apart from its fade.
 pub const min_length = 44_100
@@ -9,6 +11,16 @@ pub data Loop { start: Size, end: Size, fade: Size }
   where fade <= start and end - start >= fade + min_length
 
 pub fn Loop.length(self) -> Size { @end - @start }
+
+// A recording's own frames lead on into its tail, so a loop has more of them, called its seam. They
+// hold the fade, and then carry on past the end with the samples from the start. Each is numbered
+// as the frame that it stands in for.
+pub fn Loop.seam_start(self) -> Size { (@end - @fade) / frame_size }
+pub fn Loop.seam_end(self) -> Size { @last_seam_block() + 2 }
+
+// The seam's last whole block of samples. It's far enough past the start that the recording's own
+// frames for those samples, and the one before them, hold nothing of the intro.
+fn Loop.last_seam_block(self) -> Size { @end.ceil_div(frame_size) + 3 }
 
 // The loop that a caller asks for. With no end, it ends with the recording.
 pub data LoopOptions { start: Int = 0, end: Int? = none, fade: Int = 0 }

@@ -54,6 +54,9 @@ pub fn Track.add(edit self, block: Block) {
   @was_silent = proof_only(@was_silent + [mdct.is_silent(block)])
 }
 
+// Returns the frames that have been written.
+pub fn Track.frames(self) -> [u8] { @out[container.header_size..] }
+
 // Returns the recording.
 pub fn Track.seal(take self, header: Header) -> List<u8> {
   proved require header.allowance == @allowance and header.frame_count() == @was_silent.size

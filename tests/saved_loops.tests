@@ -1,8 +1,9 @@
 // Which loops can be saved, and what a recording that has one holds.
 
 import crc
-import dirac { Allowance, BadLoop, Head, Loop, LoopEncoder, LoopOptions, Options, Player }
-import ./scenes { normal_wash, play_rest }
+import dirac { Allowance, BadLoop, Head, Layout, Loop, LoopEncoder, LoopOptions, Options, Player }
+import ./scenes { normal_wash, noise, place, play_rest, unroll }
+import /src/frame
 
 const example = LoopOptions { start: 30_000, end: 150_000, fade: 10_000 }
 
@@ -87,6 +88,29 @@ test "a loop adds at most its fade's frames and 20 more" (
     looped =
       dirac.encode_loop(silence, 48_000, LoopOptions { start: fade, fade }, Options { allowance })
     expect looped.size - plain.size <= (fade.ceil_div(1_024) + 20) * (allowance / 8)
+  }
+}
+
+test "the seam has the sound that one long recording would have there" (
+  intro: Fade,
+  fade: Fade,
+  extra: Fade,
+  tail: Fade,
+  layout: Layout,
+) {
+  (start, options) = (intro + fade, Options { layout })
+  end = start + fade + 44_100 + extra
+  samples = place(noise(end + tail), 90.0)
+  looped = dirac.encode_loop(samples, 48_000, LoopOptions { start, end, fade }, options)
+  long = dirac.encode(unroll(samples, Loop { start, end, fade }, end + 7_000), 48_000, options)
+
+  seam = looped[18 + ((end + tail).ceil_div(1_024) + 1) * 256 + 24..]
+  first = (end - fade) / 1_024
+  for index in first..end.ceil_div(1_024) + 5 {
+    found = frame.read(seam[(index - first) * 256..][..256], 2_048)
+    wanted = frame.read(long[18 + index * 256..][..256], 2_048)
+    expect found.levels == wanted.levels and found.clues == wanted.clues
+    expect found.spectrum == wanted.spectrum
   }
 }
 

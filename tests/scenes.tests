@@ -1,7 +1,7 @@
 // Sounds for the tests to encode, in AmbiX's order, and ways to measure what's played.
 
-import dirac { Head, Options, Player }
-import math { tau }
+import dirac { Head, Loop, Options, Player }
+import math { pi, tau }
 import random
 
 // Places a sound at an azimuth, in degrees to the left of the front, and an elevation.
@@ -69,6 +69,30 @@ pub fn turn(take samples: List<F32>, head: Head) -> List<F32> {
   }
 
   samples
+}
+
+// Returns the first samples of one long recording that goes round a loop forever.
+pub fn unroll(samples: [F32], region: Loop, length: Size) -> List<F32> {
+  Loop { start, end, fade } = region
+  var long = List<F32>(), position = 0
+  for _ in 0..length {
+    into_fade = position - (end - fade)
+    for k in 0..4 {
+      sample = samples[4 * position + k]
+      if into_fade < 0 {
+        long.push(sample)
+      } else {
+        angle = pi / 2.0 * (F64(into_fade) + 0.5) / F64(fade)
+        long.push(
+          F32(angle.cos()) * sample + F32(angle.sin()) * samples[4 * (start - fade + into_fade) + k]
+        )
+      }
+    }
+
+    position = if position + 1 == end { start } else { position + 1 }
+  }
+
+  long
 }
 
 pub fn open(samples: [F32], options: Options = Options {}) -> Player {

@@ -1,0 +1,56 @@
+// Writes a loop's seam, which is the frames that a player needs to go round.
+//
+// They're what a long recording would have there, if it held the loop twice over. loops.stet says
+// which frames those are.
+
+import math { pi }
+import ./clues { Allowance }
+import ./encoder { Layout, Options }
+import ./frame
+import ./loops { Loop }
+import ./mdct { Block, frame_size }
+import ./track { Track }
+
+// How many samples are kept on each side of the fade. Directions are averaged over time, and this
+// is long enough for them to settle. Every loop has this many.
+pub const margin = loops.min_length
+
+// Returns the samples that are heard around the join: the margin, the fade, and the margin again.
+// `closing` leads up to the loop's end, and `opening` begins a fade's length before its start.
+pub fn join(take closing: List<F32>, opening: [F32], fade: Size) -> List<F32> {
+  require closing.size == 4 * (margin + fade) and opening.size == closing.size
+
+  for i in 0..fade {
+    angle = pi / 2.0 * (F64(i) + 0.5) / F64(fade)
+    (falling, rising) = (F32(angle.cos()), F32(angle.sin()))
+    for k in 4 * i..4 * i + 4 {
+      closing[4 * margin + k] = falling * closing[4 * margin + k] + rising * opening[k]
+    }
+  }
+
+  closing.extend(opening[4 * fade..])
+  closing
+}
+
+// Returns the seam for the samples that `join` gave.
+pub fn write(joined: [F32], region: Loop, options: Options) -> List<u8> {
+  require joined.size == 4 * (2 * margin + region.fade)
+
+  // The frames before the seam are only written so that the directions can settle.
+  origin = region.end - region.fade - margin
+  first = origin.ceil_div(frame_size)
+  var track = Track(options.allowance)
+  for index in first..region.seam_end() {
+    track.add(block_at(joined, index * frame_size - origin, options.layout))
+  }
+
+  copy track.frames()[(region.seam_start() - first) * frame.byte_size(options.allowance)..]
+}
+
+fn block_at(samples: [F32], start: Size, layout: Layout) -> Block {
+  require 4 * (start + frame_size) <= samples.size
+
+  var block = mdct.silent_block
+  encoder.copy_as_ambix(samples[4 * start..4 * (start + frame_size)], layout, edit block)
+  block
+}
