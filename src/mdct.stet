@@ -23,15 +23,15 @@ pub spec fn is_silent(rows: [Row]) -> Bool {
 const half = frame_size / 2
 
 // Zero times one of these is zero, which isn't true of every float.
-type Weight = F32 where it.is_finite()
+pub type Weight = F32 where it.is_finite()
 
 // The rising half of Vorbis's window.
-const window = rising_window()
+const window = rising_window<frame_size>()
 
-fn rising_window() -> [Weight; frame_size] {
-  var weights: [Weight; frame_size] = [0.0; frame_size]
-  for i in 0..frame_size {
-    sine = (pi / 2.0 * (F64(i) + 0.5) / F64(frame_size)).sin()
+pub fn rising_window<n>() -> [Weight; n] {
+  var weights: [Weight; n] = [0.0; n]
+  for i in 0..n {
+    sine = (pi / 2.0 * (F64(i) + 0.5) / F64(n)).sin()
     weights[i] = F32((pi / 2.0 * sine * sine).sin())
   }
 
