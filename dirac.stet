@@ -26,6 +26,7 @@ pub type LoopEncoder = loop_encoder.LoopEncoder
 pub type Angle = stereo.Angle
 pub type Head = stereo.Head
 pub type Damaged = container.Damaged
+pub type NoLoop = player.NoLoop
 pub type Player = player.Player
 
 // Compresses a whole recording, whose four channels are interleaved. To pass it a piece at a time,

@@ -49,6 +49,9 @@ pub fn Header.offset_of(self, index: Size) -> Int {
   header_size + index * frame.byte_size(@allowance)
 }
 
+// Returns where a loop's seam starts.
+pub fn Header.seam_offset(self) -> Int { @offset_of(@frame_count()) + loop_size }
+
 // Returns how many bytes a loop's seam takes.
 pub fn seam_size(region: Loop, allowance: Allowance) -> Int {
   (region.seam_end() - region.seam_start()) * frame.byte_size(allowance)

@@ -1,6 +1,7 @@
 // The part of a recording that repeats. Positions and lengths count samples of one channel.
 
 import ./mdct { frame_size }
+import ./splice { splice_size }
 
 // The least that a loop repeats, apart from its fade.
 pub const min_length = 44_100
@@ -21,6 +22,13 @@ pub fn Loop.seam_end(self) -> Size { @last_seam_block() + 2 }
 // The seam's last whole block of samples. It's far enough past the start that the recording's own
 // frames for those samples, and the one before them, hold nothing of the intro.
 fn Loop.last_seam_block(self) -> Size { @end.ceil_div(frame_size) + 3 }
+
+// Where a player that has gone round leaves the seam. It's whichever half of the seam's last block
+// lies within one of the recording's own blocks.
+pub fn Loop.splice_position(self) -> Size {
+  half = if @length() % frame_size >= splice_size { 0 } else { splice_size }
+  @last_seam_block() * frame_size + half - @length()
+}
 
 // The loop that a caller asks for. With no end, it ends with the recording.
 pub data LoopOptions { start: Int = 0, end: Int? = none, fade: Int = 0 }

@@ -2,18 +2,27 @@
 
 import ./clues { Allowance }
 import ./container { Damaged, Header, SampleRate, has_silent_frame }
+import ./course { Course }
 import ./frame
 import ./loops { Loop }
 import ./mdct { frame_size }
 import ./renderer { Renderer, Stereo }
+import ./splice { Stretch, splice_size }
 import ./stereo { Head }
 import ./tones { Signs, Steadiness }
+
+pub type NoLoop {}
+
+NoLoop is Shown {
+  fn text(self) -> Text { "the recording was encoded without a loop" }
+}
 
 // Lengths and positions count pairs of samples, one for each ear.
 pub type Player {
   bytes: List<u8>,
   header: Header,
   pub readonly position: Size = 0,
+  course: Course? = none,  // None if it isn't looping.
   next_frame: Size = 0,
   signs: Signs = Signs(),
   signs_end: Size = 0,  // The frame after the last one in signs.
@@ -58,6 +67,13 @@ pub fn Player.open(take recording: List<u8>) -> Player fails Damaged {
   Player { bytes: recording, header }
 }
 
+// Opens a recording to play its intro once, and then its loop forever.
+pub fn Player.open_looping(take recording: List<u8>) -> Player fails Damaged | NoLoop {
+  header = container.check(recording)
+  region = header.loop else fail NoLoop {}
+  Player { bytes: recording, header, course: Course { region } }
+}
+
 pub fn Player.length(self) -> Size { @header.length }
 pub fn Player.sample_rate(self) -> SampleRate { @header.sample_rate }
 pub fn Player.loop(self) -> Loop? { @header.loop }
@@ -85,7 +101,7 @@ pub fn Player.play(edit self, head: Head, edit out: [F32]) -> Size {
   claim never panics
   claim terminates
 
-  count = min(out.size / 2, @length() - @position)
+  count = if @course is none { min(out.size / 2, @length() - @position) } else { out.size / 2 }
   var done: Size = 0
   while done < count {
     invariant is_playing(self, old @bytes, old @header)
@@ -95,21 +111,24 @@ pub fn Player.play(edit self, head: Head, edit out: [F32]) -> Size {
       if is_silent_at(@bytes, @header.allowance, old @position + i / 2) { out[i] == 0.0 }
     }
 
-    // The samples that start at n * frame_size come from frames n and n + 1.
-    while @next_frame < @position / frame_size + 2 { @render_next(head) }
+    @catch_up(head)
+    if @course is some(course) and @position == course.next_stop() { @rejoin(head) }
 
-    start = @position % frame_size
-    piece = min(frame_size - start, count - done)
+    start = @cursor() % frame_size
+    piece = min(min(frame_size - start, count - done), @next_stop() - @position)
     out[2 * done..2 * (done + piece)].copy_from(@rendered[2 * start..2 * (start + piece)])
     done += piece
     @position += piece
+    if edit @course is some(course) and @position == course.region.end {
+      (@position, course.lap) = (course.region.start, :joining)
+    }
   }
 
   out[2 * count..].fill(0.0)
   count
 }
 
-// Moves to any position up to the length. To loop a recording, seek to 0 when it ends.
+// Moves to any position up to the length. Landing at or after a loop's end stops the looping.
 pub fn Player.seek(edit self, position: Size) {
   require position <= @length()
   claim @position == position and @length() == old @length()
@@ -118,16 +137,45 @@ pub fn Player.seek(edit self, position: Size) {
   claim never panics
 
   @position = position
+  if @course is some(course) {
+    @course = if position < course.region.end { Course { ..course, lap: :direct } } else { none }
+  }
+
+  @restart()
+}
+
+// Forgets all that has been rendered.
+fn Player.restart(edit self) {
   @signs = Signs()
   @signs_end = 0
   @renderer = Renderer()
 
   // Starting a frame early gives the wash time to build up.
-  @next_frame = max(position / frame_size - 1, 0)
+  @next_frame = max(@position / frame_size - 1, 0)
+}
+
+fn Player.cursor(self) -> Int { @course?.cursor(@position) else @position }
+fn Player.next_stop(self) -> Int { @course?.next_stop() else @length() }
+
+// The samples that start at n * frame_size come from frames n and n + 1.
+fn Player.catch_up(edit self, head: Head) {
+  while @next_frame < @cursor() / frame_size + 2 { @render_next(head) }
+}
+
+// Splices the seam onto the recording's own frames.
+fn Player.rejoin(edit self, head: Head) {
+  var earlier: Stretch = [0.0; 2 * splice_size]
+  earlier.copy_from(@rendered[2 * (@cursor() % frame_size)..][..2 * splice_size])
+
+  if edit @course is some(course) { course.lap = :direct }
+  @restart()
+  @catch_up(head)
+  start = @position % frame_size
+  splice.blend(earlier, edit @rendered[2 * start..2 * (start + splice_size)])
 }
 
 fn Player.render_next(edit self, head: Head) {
-  proved require @next_frame < @position / frame_size + 2
+  proved require @next_frame < @cursor() / frame_size + 2
   claim is_playing(self, old @bytes, old @header) and @position == old @position
   claim @next_frame == old @next_frame + 1
 
@@ -144,7 +192,8 @@ fn Player.render_next(edit self, head: Head) {
 
 // Works out the next frame's steadiness, which is the same however the player got there.
 fn Player.find_tones(edit self) {
-  (start, end) = tones.frames_to_judge(@next_frame, @header.frame_count())
+  frame_count = @course?.region.seam_end() else @header.frame_count()
+  (start, end) = tones.frames_to_judge(@next_frame, frame_count)
   if end == @signs_end { return }
 
   for index in max(start, @signs_end)..end {
@@ -157,9 +206,13 @@ fn Player.find_tones(edit self) {
 }
 
 fn Player.frame_bytes(self, index: Size) -> [u8] {
-  require index < @header.frame_count()
   claim result == @bytes[18 + index * (@header.allowance / 8)..][..@header.allowance / 8]
   claim if has_silent_frame(@bytes, @header.allowance, index) { frame.holds_silence(result) }
+
+  if @course is some(course) and course.place_in_seam(index) is some(place) {
+    size = frame.byte_size(@header.allowance)
+    return @bytes[@header.seam_offset() + place * size..][..size]
+  }
 
   @bytes[@header.offset_of(index)..@header.offset_of(index + 1)]
 }

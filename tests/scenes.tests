@@ -1,6 +1,6 @@
 // Sounds for the tests to encode, in AmbiX's order, and ways to measure what's played.
 
-import dirac { Head, Loop, Options, Player }
+import dirac { Head, Loop, LoopOptions, Options, Player }
 import math { pi, tau }
 import random
 
@@ -102,6 +102,21 @@ pub fn open(samples: [F32], options: Options = Options {}) -> Player {
 pub fn play_rest(take player: Player, head: Head = Head {}) -> List<F32> {
   var out = List.filled(2 * (player.length() - player.position), F32.nan())
   expect 2 * player.play(head, edit out) == out.size
+  out
+}
+
+pub fn open_looping(
+  samples: [F32],
+  wanted: LoopOptions = LoopOptions {},
+  options: Options = Options {},
+) -> Player {
+  Player.open_looping(dirac.encode_loop(samples, 48_000, wanted, options))
+}
+
+// Plays exactly this many pairs.
+pub fn play(edit player: Player, pairs: Size, head: Head = Head {}) -> List<F32> {
+  var out = List.filled(2 * pairs, F32.nan())
+  expect player.play(head, edit out) == pairs
   out
 }
 

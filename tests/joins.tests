@@ -1,0 +1,143 @@
+// What's heard as a loop goes round.
+
+import dirac { Allowance, Head, Loop, LoopOptions, Options }
+import math { tau }
+import ./scenes {
+  Pose, decibels, difference, ears, energy, noise, normal_wash, open_looping, place, play, unroll,
+}
+
+fn cosine(length: Size, hertz: F64, peak: F64) -> List<F32> {
+  List.filled_by(length, i => F32(peak * (tau * hertz * F64(i) / 48_000.0).cos()))
+}
+
+test "a hum that loops perfectly plays on unbroken, in buffers of any size" {
+  var player = open_looping(place(cosine(100_000, 60.0, 0.3), 90.0)), other = copy player
+  stereo = play(edit player, 350_000)
+  expect player.position == 50_000
+
+  unbroken = cosine(350_000, 60.0, 0.3)
+  expect difference(ears(stereo).0, unbroken)[4_096..].all(error => error.abs() <= 0.003)
+
+  for piece in stereo.chunks(2 * each(1, 480)) { expect play(edit other, piece.size / 2) == piece }
+}
+
+fn largest_step(sound: [F32]) -> F32 {
+  var largest: F32 = 0.0
+  for i in 1..sound.size { largest = max(largest, (sound[i] - sound[i - 1]).abs()) }
+  largest
+}
+
+const long_fade = LoopOptions { start: 48_000, fade: 48_000 }
+
+test "a deep rumble doesn't tick" {
+  var rumble = normal_wash(288_000, 2.0, seed: each(1..=4))
+  for _ in 0..2 {
+    for i in 0..rumble.size {
+      rumble[i] = 0.99 * (rumble.get(i - 4) else 0.0) + 0.01 * rumble[i]
+    }
+  }
+
+  var player = open_looping(rumble, long_fade)
+  (left, right) = ears(play(edit player, 300_000))
+  for ear in [left, right] {
+    expect largest_step(ear[230_000..]) <= 1.5 * largest_step(ear[10_000..230_000])
+  }
+}
+
+test "noise keeps its loudness through the fade and the join" {
+  samples = normal_wash(288_000, seed: each(1..=4))
+  pressure = energy(List.filled_by(288_000, i => samples[4 * i])) / 60.0
+  var player = open_looping(samples, long_fade)
+  stereo = play(edit player, 302_400)
+  for tenth in stereo[2 * 230_400..].chunks(2 * 4_800) {
+    expect (10.0 * (energy(tenth) / pressure).log10()).abs() <= 1.0
+  }
+}
+
+// Each of these is up to a little over two frames, so a loop's ends can fall anywhere in a frame.
+type Extra = Int where 0 <= it <= 2_100
+
+data Shape { intro: Extra, fade: Extra, extra: Extra, tail: Extra }
+
+fn Shape.region(self) -> Loop {
+  start = @intro + @fade
+  Loop { start, end: start + @fade + 44_100 + @extra, fade: @fade }
+}
+
+fn Shape.wanted(self) -> LoopOptions {
+  Loop { start, end, fade } = @region()
+  LoopOptions { start, end, fade }
+}
+
+fn Shape.length(self) -> Size { @region().end + @tail }
+
+test "a loop comes back sample for sample, on every pass" (shape: Shape) {
+  set_time_limit(120s)
+  samples = place(noise(shape.length()), 90.0)
+  var player = open_looping(samples, shape.wanted(), Options { allowance: 16_384 })
+  (left, _) = ears(play(edit player, 150_000))
+  long = unroll(samples, shape.region(), 150_000)
+  for i, sample in left { expect sample.is_near(long[4 * i], 0.005) }
+}
+
+test "silence that spans the join is exact zeros" {
+  var sound = List.filled_by(130_000, _ => F32(0))
+  for i, sample in normal_wash(130_000).chunks(4).list() {
+    if i < 20_000 or 40_000 <= i < 80_000 or i >= 100_000 { sound[i] = sample[0] }
+  }
+
+  var player = open_looping(place(sound, 0.0), LoopOptions { start: 20_000, end: 100_000 })
+  stereo = play(edit player, 130_000)
+  expect stereo[2 * 82_047..2 * 117_953].all(sample => sample.bits() == 0)
+  expect energy(stereo[2 * 120_000..]) > 90.0
+}
+
+type Offset = Int where -9_000 <= it <= 7_000
+
+// The gap is only just long enough, and may be anywhere from before the fade to after the splice.
+test "a gap near the join is exact zeros, apart from 2,047 samples at each end" (
+  shape: Shape,
+  offset: Offset,
+  allowance: Allowance,
+  head: Head,
+) {
+  region = shape.region()
+  (from, to) = (region.end + offset, region.end + offset + 4_095)
+  var samples = normal_wash(shape.length())
+  for moment in from..to {
+    if moment < region.end { samples[4 * moment] = 0.0 }
+    if moment >= region.end - region.fade { samples[4 * (moment - region.length())] = 0.0 }
+  }
+
+  var player = open_looping(samples, shape.wanted(), Options { allowance })
+  stereo = play(edit player, to + region.length(), head)
+  for middle in [from + 2_047, from + 2_047 + region.length()] {
+    expect stereo[2 * middle].bits() == 0 and stereo[2 * middle + 1].bits() == 0
+  }
+}
+
+test "a turn near the join is complete within 2,048 samples" (
+  shape: Shape,
+  offset: Offset,
+  from: Head,
+  to: Head,
+) {
+  var player = open_looping(place(noise(shape.length()), 37.0, 20.0), shape.wanted())
+  player.seek(shape.region().end - 9_000)
+  var turned = copy player
+  _ = play(edit player, 9_000 + offset, from)
+  _ = play(edit turned, 9_000 + offset, to)
+  expect play(edit player, 9_000, to)[2 * 2_048..] == play(edit turned, 9_000, to)[2 * 2_048..]
+}
+
+test "a sudden turn near the join doesn't click" (extra: Extra, offset: Offset) {
+  length = 44_100 + extra
+  hertz = 200.0 * 48_000.0 / F64(length)
+  var player = open_looping(place(cosine(length, hertz, 0.5), 90.0))
+  player.seek(length - 9_000)
+  before = play(edit player, 9_000 + offset)
+  (left, right) = ears(before + play(edit player, 9_000, Head { yaw: tau / 2.0 }))
+
+  // The tone itself moves by up to 0.015 from one sample to the next.
+  expect largest_step(left) < 0.02 and largest_step(right) < 0.02
+}
