@@ -8,7 +8,41 @@ import ./loops { Loop }
 // A lap is :direct until the player goes round. It's then :joining until the splice.
 pub type Lap = direct | joining
 
-pub data Course { region: Loop, lap: Lap = :direct }
+// How many more times the player will go round.
+pub type Rounds = forever | once | no_more
+
+pub data Course { region: Loop, rounds: Rounds = :forever, lap: Lap = :direct }
+
+// A release this close to the fade is too late, since the seam may already have been rendered.
+const release_notice = 4_096
+
+// Returns how many pairs are left to play in a recording of some length, if there's a limit.
+pub fn Course.pairs_left(self, position: Size, length: Size) -> Int? {
+  match @rounds {
+    :forever => none
+    :once => length - position + @region.length()
+    :no_more => length - position
+  }
+}
+
+// Whether the frames that are being played lead into the seam, and not into the tail.
+pub fn Course.takes_seam(self) -> Bool { @rounds is not :no_more or @lap is :joining }
+
+pub fn Course.go_round(edit self) {
+  @lap = :joining
+  if @rounds is :once { @rounds = :no_more }
+}
+
+pub fn Course.release(edit self, position: Size) {
+  if @rounds is :forever {
+    @rounds = if position >= @region.end - @region.fade - release_notice { :once } else { :no_more }
+  }
+}
+
+// Returns the course after a seek, or none if the player plays straight on from there.
+pub fn Course.after_seek(self, position: Size) -> Course? {
+  if @rounds is :forever and position < @region.end { Course { region: @region } } else { none }
+}
 
 // Returns a position as the frames that are being played count it.
 pub fn Course.cursor(self, position: Size) -> Int {
@@ -16,11 +50,12 @@ pub fn Course.cursor(self, position: Size) -> Int {
 }
 
 // Returns the position at which the player next has to go round, or to splice.
-pub fn Course.next_stop(self) -> Int {
+pub fn Course.next_stop(self) -> Size? {
+  if not @takes_seam() { return none }
   if @lap is :joining { @region.splice_position() } else { @region.end }
 }
 
 // Returns where in the seam a frame is, if it's played from there.
 pub fn Course.place_in_seam(self, index: Size) -> Size? {
-  if index < @region.seam_start() { none } else { index - @region.seam_start() }
+  if @takes_seam() { Size.of(index - @region.seam_start()) } else { none }
 }

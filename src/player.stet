@@ -22,7 +22,7 @@ pub type Player {
   bytes: List<u8>,
   header: Header,
   pub readonly position: Size = 0,
-  course: Course? = none,  // None if it isn't looping.
+  course: Course? = none,  // None if it plays straight through.
   next_frame: Size = 0,
   signs: Signs = Signs(),
   signs_end: Size = 0,  // The frame after the last one in signs.
@@ -101,7 +101,7 @@ pub fn Player.play(edit self, head: Head, edit out: [F32]) -> Size {
   claim never panics
   claim terminates
 
-  count = if @course is none { min(out.size / 2, @length() - @position) } else { out.size / 2 }
+  count = min(out.size / 2, @pairs_left() else out.size / 2)
   var done: Size = 0
   while done < count {
     invariant is_playing(self, old @bytes, old @header)
@@ -112,15 +112,16 @@ pub fn Player.play(edit self, head: Head, edit out: [F32]) -> Size {
     }
 
     @catch_up(head)
-    if @course is some(course) and @position == course.next_stop() { @rejoin(head) }
+    if @position == @next_stop() { @rejoin(head) }
 
     start = @cursor() % frame_size
     piece = min(min(frame_size - start, count - done), @next_stop() - @position)
     out[2 * done..2 * (done + piece)].copy_from(@rendered[2 * start..2 * (start + piece)])
     done += piece
     @position += piece
-    if edit @course is some(course) and @position == course.region.end {
-      (@position, course.lap) = (course.region.start, :joining)
+    if edit @course is some(course) and course.takes_seam() and @position == course.region.end {
+      @position = course.region.start
+      course.go_round()
     }
   }
 
@@ -137,21 +138,42 @@ pub fn Player.seek(edit self, position: Size) {
   claim never panics
 
   @position = position
-  if @course is some(course) {
-    @course = if position < course.region.end { Course { ..course, lap: :direct } } else { none }
-  }
-
+  @course = @course?.after_seek(position)
   @restart()
+}
+
+// Lets a looping player play on through the loop's end, without the fade, and finish with the tail.
+// If it's in the fade, or within 4,096 pairs of it, it first goes round once more.
+pub fn Player.release(edit self) {
+  if edit @course is some(course) and course.rounds is :forever {
+    course.release(@position)
+
+    // The frames that were read ahead may no longer be the ones that come next.
+    @forget_tones()
+  }
 }
 
 // Forgets all that has been rendered.
 fn Player.restart(edit self) {
-  @signs = Signs()
-  @signs_end = 0
+  @forget_tones()
   @renderer = Renderer()
 
   // Starting a frame early gives the wash time to build up.
   @next_frame = max(@position / frame_size - 1, 0)
+}
+
+fn Player.forget_tones(edit self) {
+  @signs = Signs()
+  @signs_end = 0
+}
+
+// Returns none while it loops.
+fn Player.pairs_left(self) -> Int? {
+  if @course is some(course) {
+    course.pairs_left(@position, @length())
+  } else {
+    @length() - @position
+  }
 }
 
 fn Player.cursor(self) -> Int { @course?.cursor(@position) else @position }
@@ -192,7 +214,12 @@ fn Player.render_next(edit self, head: Head) {
 
 // Works out the next frame's steadiness, which is the same however the player got there.
 fn Player.find_tones(edit self) {
-  frame_count = @course?.region.seam_end() else @header.frame_count()
+  frame_count = if @course is some(course) and course.takes_seam() {
+    course.region.seam_end()
+  } else {
+    @header.frame_count()
+  }
+
   (start, end) = tones.frames_to_judge(@next_frame, frame_count)
   if end == @signs_end { return }
 

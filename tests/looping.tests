@@ -1,14 +1,17 @@
 // Where a looping player is, and how much more it plays.
 
-import dirac { Head, LoopOptions, Player }
-import ./scenes { decibels, difference, normal_wash, open_looping, play, play_rest }
+import dirac { Head, Loop, LoopOptions, Options, Player }
+import ./scenes {
+  decibels, difference, ears, noise, normal_wash, open, open_looping, place, play, play_rest,
+  unroll,
+}
 
 fn example() -> Player {
   open_looping(normal_wash(200_000), LoopOptions { start: 30_000, end: 150_000, fade: 10_000 })
 }
 
 // Plays until a buffer comes up short, and returns how many pairs there were.
-fn count_rest(edit player: Player) -> Int {
+fn count_rest(edit player: Player, keeps_releasing: Bool = false) -> Int {
   var total = 0
   loop {
     var out = List.filled(2 * 777, F32.nan())
@@ -16,6 +19,7 @@ fn count_rest(edit player: Player) -> Int {
     total += count
     expect out[2 * count..].all(sample => sample == 0.0) and total < 1_000_000
     if count < 777 { return total }
+    if keeps_releasing { player.release() }
   }
 }
 
@@ -65,4 +69,64 @@ test "a seek to the end or after it plays the tail, and the looping is over" {
   expect count_rest(edit player) == 200_000 - position
   player.seek(0)
   expect count_rest(edit player) == 200_000
+}
+
+test "a release plays on to the tail, unless it's too near the fade" {
+  (position, more) =
+    each((0, 200_000), (135_903, 64_097), (135_904, 184_096), (149_999, 170_001), (30_000, 170_000))
+  var player = example()
+  _ = play(edit player, position + each(0, 120_000) * Int(position > 0))
+  expect player.position == position
+  player.release()
+  expect count_rest(edit player, keeps_releasing: each(false, true)) == more
+  expect player.position == 200_000
+}
+
+test "after a release, any seek plays straight on" {
+  var player = example()
+  player.seek(149_999)
+  player.release()
+  player.seek(149_000)
+  expect count_rest(edit player) == 51_000
+}
+
+test "releasing a player that isn't looping does nothing" {
+  var player = if each(false, true) { open(normal_wash(50_000)) } else { example() }
+  player.seek(player.length() - 50_000)
+  _ = play(edit player, 1_500)
+  expected = play_rest(player)
+  player.release()
+  expect play_rest(player) == expected
+}
+
+test "a player that's released at once plays what one that never looped does" {
+  var player = example()
+  player.release()
+  expect play_rest(player) == play_rest(open(normal_wash(200_000)))
+}
+
+type Played = Int where 0 <= it <= 110_000
+
+test "whenever it's released, it plays whole passes and then the end as it was recorded" (
+  drawn: Played,
+) {
+  set_time_limit(120s)
+  (start, end, fade) = (5_000, 55_001, 3_000)
+  samples = place(noise(58_000), 90.0)
+  for released in [drawn, 47_904, 47_905, 55_001, 58_000] {
+    var player =
+      open_looping(samples, LoopOptions { start, end, fade }, Options { allowance: 16_384 })
+    before = play(edit player, released)
+    player.release()
+
+    // It goes round at the end of each pass whose fade it came within 4,096 pairs of.
+    rounds = (released - (end - fade - 4_096)).floor_div(end - start) + 1
+    expected = unroll(samples, Loop { start, end, fade }, start + rounds * (end - start))
+      + samples[4 * start..]
+    (left, _) = ears(before + play(edit player, expected.size / 4 - released))
+    expect count_rest(edit player) == 0
+    expect List
+      .filled_by(left.size, i => left[i] - expected[4 * i])
+      .all(error => error.abs() < 0.005)
+  }
 }
