@@ -15,6 +15,7 @@ import ./clues { Allowance }
 import ./frame
 import ./loops { Loop, LoopOptions }
 import ./mdct { frame_size }
+import ./tones
 
 const magic = "DIR1"
 const loop_magic = "DIR2"
@@ -49,12 +50,19 @@ pub fn Header.offset_of(self, index: Size) -> Int {
   header_size + index * frame.byte_size(@allowance)
 }
 
-// Returns where a loop's seam starts.
-pub fn Header.seam_offset(self) -> Int { @offset_of(@frame_count()) + loop_size }
+// Returns where one of a seam's frames starts.
+pub fn Header.seam_offset_of(self, region: Loop, index: Size) -> Int {
+  require region.seam_start() <= index <= region.seam_end()
 
-// Returns how many bytes a loop's seam takes.
-pub fn seam_size(region: Loop, allowance: Allowance) -> Int {
-  (region.seam_end() - region.seam_start()) * frame.byte_size(allowance)
+  @offset_of(@frame_count())
+    + loop_size
+    + (index - region.seam_start()) * frame.byte_size(@allowance)
+}
+
+pub fn Header.tones_offset(self, region: Loop) -> Int { @seam_offset_of(region, region.seam_end()) }
+
+pub fn Header.seam_end_offset(self, region: Loop) -> Int {
+  @tones_offset(region) + tones.saved_size
 }
 
 // Whether the bytes are laid out as above, with this header.
@@ -122,7 +130,7 @@ pub fn check(bytes: [u8]) -> Header fails Damaged {
     if bytes.size < end + loop_size { fail :wrong_size }
     region = read_loop(bytes[end..end + loop_size], length)
     found.loop = region
-    end += loop_size + seam_size(region, allowance)
+    end = found.seam_end_offset(region)
   }
 
   if bytes.size != end + checksum_size { fail :wrong_size }

@@ -3,10 +3,11 @@
 // A loop needn't be a whole number of frames. So a player that goes round carries on through the
 // seam for a few frames past the end, and there it's spliced back onto the recording's own frames.
 
-import ./loops { Loop }
+import ./loops { Loop, tone_reach }
+import ./mdct { frame_size }
 
-// A lap is :direct until the player goes round. It's then :joining until the splice.
-pub type Lap = direct | joining
+// A lap is :direct until the player goes round. It's :joining until the splice, and then :rejoined.
+pub type Lap = direct | joining | rejoined
 
 // How many more times the player will go round.
 pub type Rounds = forever | once | no_more
@@ -55,7 +56,19 @@ pub fn Course.next_stop(self) -> Size? {
   if @lap is :joining { @region.splice_position() } else { @region.end }
 }
 
-// Returns where in the seam a frame is, if it's played from there.
-pub fn Course.place_in_seam(self, index: Size) -> Size? {
-  if @takes_seam() { Size.of(index - @region.seam_start()) } else { none }
+pub fn Course.is_in_seam(self, index: Size) -> Bool {
+  @takes_seam() and index >= @region.seam_start()
+}
+
+// Returns the first frame by which this lap's tones are judged, and the one after the last. That
+// leaves out an intro or a tail that isn't heard next to them.
+pub fn Course.frames_heard(self, frame_count: Size) -> (Size, Size) {
+  first = if @lap is :rejoined { @region.start / frame_size + 1 } else { 0 }
+  (first, if @takes_seam() { @region.seam_end() } else { frame_count })
+}
+
+// Whether a frame is one of those that the seam's tones were judged by.
+pub fn Course.is_near_join(self, index: Size) -> Bool {
+  (@takes_seam() and index >= @region.end / frame_size - tone_reach)
+    or (@lap is :rejoined and index < @region.start / frame_size + tone_reach)
 }

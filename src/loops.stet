@@ -2,6 +2,7 @@
 
 import ./mdct { frame_size }
 import ./splice { splice_size }
+import ./tones
 
 // The least that a loop repeats, apart from its fade.
 pub const min_length = 44_100
@@ -29,6 +30,9 @@ pub fn Loop.splice_position(self) -> Size {
   half = if @length() % frame_size >= splice_size { 0 } else { splice_size }
   @last_seam_block() * frame_size + half - @length()
 }
+
+// Tones are judged over this many frames on each side of the join.
+pub const tone_reach = tones.span / 2
 
 // The loop that a caller asks for. With no end, it ends with the recording.
 pub data LoopOptions { start: Int = 0, end: Int? = none, fade: Int = 0 }

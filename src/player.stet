@@ -189,7 +189,7 @@ fn Player.rejoin(edit self, head: Head) {
   var earlier: Stretch = [0.0; 2 * splice_size]
   earlier.copy_from(@rendered[2 * (@cursor() % frame_size)..][..2 * splice_size])
 
-  if edit @course is some(course) { course.lap = :direct }
+  if edit @course is some(course) { course.lap = :rejoined }
   @restart()
   @catch_up(head)
   start = @position % frame_size
@@ -212,15 +212,19 @@ fn Player.render_next(edit self, head: Head) {
   @next_frame += 1
 }
 
-// Works out the next frame's steadiness, which is the same however the player got there.
+// Works out the next frame's steadiness, which is the same wherever the player started from.
 fn Player.find_tones(edit self) {
-  frame_count = if @course is some(course) and course.takes_seam() {
-    course.region.seam_end()
-  } else {
-    @header.frame_count()
-  }
+  (first, last) = @course?.frames_heard(@header.frame_count()) else (0, @header.frame_count())
+  (start, end) = tones.frames_to_judge(@next_frame - first, last - first)
+  @judge(first + start, first + end)
 
-  (start, end) = tones.frames_to_judge(@next_frame, frame_count)
+  if @course is some(course) and course.is_near_join(@next_frame) {
+    saved = @bytes[@header.tones_offset(course.region)..][..tones.saved_size]
+    tones.add_saved(saved, edit @steadiness)
+  }
+}
+
+fn Player.judge(edit self, start: Size, end: Size) {
   if end == @signs_end { return }
 
   for index in max(start, @signs_end)..end {
@@ -236,9 +240,10 @@ fn Player.frame_bytes(self, index: Size) -> [u8] {
   claim result == @bytes[18 + index * (@header.allowance / 8)..][..@header.allowance / 8]
   claim if has_silent_frame(@bytes, @header.allowance, index) { frame.holds_silence(result) }
 
-  if @course is some(course) and course.place_in_seam(index) is some(place) {
-    size = frame.byte_size(@header.allowance)
-    return @bytes[@header.seam_offset() + place * size..][..size]
+  if @course is some(course) and course.is_in_seam(index) {
+    return @bytes[@header.seam_offset_of(course.region, index)..][..frame.byte_size(
+      @header.allowance
+    )]
   }
 
   @bytes[@header.offset_of(index)..@header.offset_of(index + 1)]

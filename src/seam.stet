@@ -1,14 +1,18 @@
-// Writes a loop's seam, which is the frames that a player needs to go round.
+// Writes a loop's seam, which is all that a player needs to go round. It's what one long recording
+// would have around the join, if it held the loop twice over:
 //
-// They're what a long recording would have there, if it held the loop twice over. loops.stet says
-// which frames those are.
+//   frames     from the fade until just past the join, as loops.stet says
+//   128 bytes  the bins that hold a steady tone at the join
+//
+// A player finds other tones by itself. It can't compare the frames on the two sides of a join,
+// since they begin at different samples.
 
 import math { pi }
-import ./clues { Allowance }
 import ./encoder { Layout, Options }
 import ./frame
-import ./loops { Loop }
+import ./loops { Loop, tone_reach }
 import ./mdct { Block, frame_size }
+import ./tones { Signs }
 import ./track { Track }
 
 // How many samples are kept on each side of the fade. Directions are averaged over time, and this
@@ -36,15 +40,24 @@ pub fn join(take closing: List<F32>, opening: [F32], fade: Size) -> List<F32> {
 pub fn write(joined: [F32], region: Loop, options: Options) -> List<u8> {
   require joined.size == 4 * (2 * margin + region.fade)
 
-  // The frames before the seam are only written so that the directions can settle.
+  // The frames outside the seam let the directions settle, and show which tones are steady.
   origin = region.end - region.fade - margin
-  first = origin.ceil_div(frame_size)
+  (first, end) = (origin.ceil_div(frame_size), region.end / frame_size + tone_reach)
   var track = Track(options.allowance)
-  for index in first..region.seam_end() {
+  for index in first..end {
     track.add(block_at(joined, index * frame_size - origin, options.layout))
   }
 
-  copy track.frames()[(region.seam_start() - first) * frame.byte_size(options.allowance)..]
+  (frames, size) = (track.frames(), frame.byte_size(options.allowance))
+  var seam = copy frames[(region.seam_start() - first) * size..(region.seam_end() - first) * size]
+
+  var signs = Signs()
+  for bytes in frames.last_items(tones.span * size).chunks(size) {
+    signs.push(frame.read_pulses(bytes, options.allowance))
+  }
+
+  tones.save(signs.steadiness(), edit seam)
+  seam
 }
 
 fn block_at(samples: [F32], start: Size, layout: Layout) -> Block {

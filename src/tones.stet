@@ -14,7 +14,7 @@ pub type Steadiness = [F32; frame_size]
 pub const no_tones: Steadiness = [0.0; frame_size]
 
 // The number of frames that are judged together. It's the bits in a u64, and 1.4 seconds at 48 kHz.
-const span = 64
+pub const span = 64
 
 // One judgment serves this many frames, in the middle of its span.
 const stride = 16
@@ -64,6 +64,28 @@ pub simd fn Signs.steadiness(self) -> Steadiness {
   }
 
   steadiness
+}
+
+// A saved judgment has a bit for each bin, lowest first, which is set if it may hold a tone.
+pub const saved_size = frame_size / 8
+
+pub fn save(steadiness: Steadiness, edit out: List<u8>) {
+  claim out.size == old out.size + saved_size
+
+  var bits = [u8(0); saved_size]
+  for bin, value in steadiness {
+    if value > 0.0 { bits[bin / 8] |= u8(1) << (bin % 8) }
+  }
+
+  out.extend(bits)
+}
+
+pub fn add_saved(saved: [u8], edit steadiness: Steadiness) {
+  require saved.size == saved_size
+
+  for bin in 0..frame_size {
+    if (saved[bin / 8] >> (bin % 8)) & 1 == 1 { steadiness[bin] = 1.0 }
+  }
 }
 
 // For each lag, how many more pairs of a bin's signs agree than differ. The count is of all pairs.

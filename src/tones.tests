@@ -60,3 +60,14 @@ test "a frame is judged by a whole span around it, as far as the recording goes"
     expect start <= max(frame - 24, 0) and end > min(frame + 24, frame_count - 1)
   }
 }
+
+test "saved tones are added to those that were found, and a doubtful one counts" {
+  var judged = no_tones, found = no_tones, saved = List<u8>()
+  (judged[0], judged[9], judged[1_023]) = (1.0, 0.1, 1.0)
+  save(judged, edit saved)
+  expect saved[..2] == [1, 2] and saved[127] == 128
+
+  found[500] = 0.5
+  add_saved(saved, edit found)
+  expect [0, 9, 500, 1_023].map(bin => found[bin]) == [1.0, 1.0, 0.5, 1.0] and found.sum() == 3.5
+}

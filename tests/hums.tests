@@ -1,6 +1,6 @@
 // Where a steady tone is heard when there's wash in its band.
 
-import dirac { Allowance, Head, Options, Player }
+import dirac { Allowance, Head, LoopOptions, Options, Player }
 import math { pi, tau }
 import random
 import /src/bands
@@ -8,7 +8,8 @@ import /src/container
 import /src/frame
 import /src/mdct
 import ./scenes {
-  Degrees, Pose, correlation, decibels, difference, ears, energy, mix, open, place, play_rest, turn,
+  Degrees, Pose, correlation, decibels, difference, ears, energy, mix, open, open_looping, place,
+  play, play_rest, turn,
 }
 
 const length = 4 * 48_000
@@ -389,7 +390,7 @@ test "a faint tone is still a centered tone, under a loud hiss in every other ba
   expect gain_in_decibels(hum.strength(), peak).is_near(0.0, most_lost)
 }
 
-// The rest are of a tone in front whose pitch swings up and down, as a fan's might. The swing is in
+// The next are of a tone in front whose pitch swings up and down, as a fan's might. The swing is in
 // hertz each way, and the period is in seconds.
 data Wandering { hertz: F64, swing: F64, period: F64, share: Percent }
 
@@ -462,4 +463,74 @@ test "a tone that wanders too far to be steady doesn't flutter" {
     flutter = hum_along(stereo, i => Wandering { ..tone, hertz: beside }.phase_at(i))
     expect gain_in_decibels(flutter.strength(), tone.peak()) < -20.0
   }
+}
+
+// The rest are of hums in a loop.
+
+test "a hum is centered across a loop's join" {
+  azimuth = each(0.0, 70.0)
+  hum = List.filled_by(100_000, i => F32(amplitude * (tau * 60.0 * F64(i) / 48_000.0).cos()))
+  var player = open_looping(mix(place(hum, azimuth), rumble(each(1..=4))))
+  stereo = play(edit player, 204_800, Head { yaw: azimuth.to_radians() })
+  for join in [100_000, 200_000] {
+    expect_centered(hum_in(stereo[2 * (join - 4_800)..2 * (join + 4_800)], 60.0))
+  }
+}
+
+type LoopLength = Int where 44_100 <= it <= 140_000
+
+// Returns the nearest pitch that fits a loop a whole number of times.
+fn fitted(hertz: F64, loop_length: Size) -> F64 {
+  (hertz * F64(loop_length) / 48_000.0).round() * 48_000.0 / F64(loop_length)
+}
+
+// The tone has no direction, so wherever it's taken for wash it flutters, and loses strength.
+test "a steady tone stays a tone all the way round a loop" (
+  whole_hertz: Hertz,
+  share: Percent,
+  loop_length: LoopLength,
+  seed: u16,
+) {
+  set_time_limit(120s)
+  (start, hertz) = (40_000, fitted(F64(whole_hertz), loop_length))
+  var sound = sine(hertz, peak_for_share(hertz, share))
+  sound[..start].fill(0.0)
+
+  wanted = LoopOptions { start, end: start + loop_length }
+  var player = open_looping(mix(pressure_only(sound), rumble(seed)), wanted)
+  player.seek(start + loop_length - 24_000)
+  expect_pure(play(edit player, 96_000), hertz)
+}
+
+fn expect_pure(stereo: [F32], hertz: F64) {
+  (left, right) = ears(stereo)
+  mono = List.filled_by(stereo.size, i => (left[i / 2] + right[i / 2]) / 2.0)
+  beside = difference(stereo, mono)
+  for offset in [-hertz_per_bin, 0.0, hertz_per_bin] {
+    expect hum_in(beside, hertz + offset).strength() < 0.2 * hum_in(mono, hertz).strength()
+  }
+}
+
+test "a tone that lasts a second, half of it on each side of the join, is steady" {
+  (start, end) = (50_000, each(170_000, 170_300, 170_700))
+  hertz = fitted(each(60.0, 130.0, 220.0, 330.0), end - start)
+  var sound = sine(hertz, peak_for_share(hertz, 75))
+  for (from, to) in [(0, start), (start + 24_000, end - 24_000), (end, length)] {
+    sound[from..to].fill(0.0)
+  }
+
+  var player = open_looping(mix(pressure_only(sound), rumble()), LoopOptions { start, end })
+  player.seek(end - 24_000)
+  for part in play(edit player, 48_000).chunks(2 * 24_000) { expect_pure(part, hertz) }
+}
+
+test "a hum that's only in the intro or the tail doesn't narrow the loop's wash" {
+  (start, end) = (48_000, 144_000)
+  var hums = sine(60.0)
+  for hertz in [120.0, 180.0, 240.0] { hums = mix(hums, sine(hertz)) }
+  hums[start..end].fill(0.0)
+
+  var player = open_looping(mix(place(hums, 0.0), rumble()), LoopOptions { start, end })
+  player.seek(end - 24_000)
+  for part in play(edit player, 48_000).chunks(2 * 24_000) { expect correlation(part).abs() < 0.2 }
 }
