@@ -20,6 +20,9 @@ pub type Spread = Int where 0 <= it <= max_spread
 const spread_bits = 3
 const max_spread = (1 << spread_bits) - 1
 
+// The most bits that a frame's clues take.
+pub fn max_bits(allowance: Allowance) -> Size { band_count * spread_bits + allowance / 4 }
+
 // The steps are closer near 0, where a little wash is easiest to hear.
 const diffusenesses: [F32; max_spread + 1] = [0.0, 0.04, 0.12, 0.25, 0.42, 0.6, 0.78, 1.0]
 

@@ -61,8 +61,11 @@ pub fn Header.seam_offset_of(self, region: Loop, index: Size) -> Int {
 
 pub fn Header.tones_offset(self, region: Loop) -> Int { @seam_offset_of(region, region.seam_end()) }
 
-pub fn Header.seam_end_offset(self, region: Loop) -> Int {
-  @tones_offset(region) + tones.saved_size
+// Returns where one of a seam's patches starts.
+pub fn Header.patch_offset(self, region: Loop, patch: Size) -> Int {
+  require patch <= loops.patch_count(@allowance)
+
+  @tones_offset(region) + tones.saved_size + patch * frame.patch_size(@allowance)
 }
 
 // Whether the bytes are laid out as above, with this header.
@@ -130,7 +133,7 @@ pub fn check(bytes: [u8]) -> Header fails Damaged {
     if bytes.size < end + loop_size { fail :wrong_size }
     region = read_loop(bytes[end..end + loop_size], length)
     found.loop = region
-    end = found.seam_end_offset(region)
+    end = found.patch_offset(region, loops.patch_count(allowance))
   }
 
   if bytes.size != end + checksum_size { fail :wrong_size }

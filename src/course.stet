@@ -3,6 +3,7 @@
 // A loop needn't be a whole number of frames. So a player that goes round carries on through the
 // seam for a few frames past the end, and there it's spliced back onto the recording's own frames.
 
+import ./clues { Allowance }
 import ./loops { Loop, tone_reach }
 import ./mdct { frame_size }
 
@@ -58,6 +59,12 @@ pub fn Course.next_stop(self) -> Size? {
 
 pub fn Course.is_in_seam(self, index: Size) -> Bool {
   @takes_seam() and index >= @region.seam_start()
+}
+
+// Returns which of the seam's patches a frame is played with, if any.
+pub fn Course.patch_for(self, index: Size, allowance: Allowance) -> Size? {
+  patch = index - @region.first_rejoined_frame()
+  if @lap is :rejoined and 0 <= patch < loops.patch_count(allowance) { patch } else { none }
 }
 
 // Returns the first frame by which this lap's tones are judged, and the one after the last. That

@@ -94,3 +94,27 @@ pub fn read_pulses(bytes: [u8], allowance: Allowance) -> Spectrum {
   mono.read_pulses(edit reader, edit counts)
   counts
 }
+
+// A patch is other clues for a frame that's already written, padded to this many bytes.
+pub fn patch_size(allowance: Allowance) -> Size { clues.max_bits(allowance).ceil_div(8) }
+
+// Appends a patch for the frame that has this pressure spectrum.
+pub fn write_patch(
+  spectrum: Spectrum,
+  estimates: Estimates,
+  allowance: Allowance,
+  edit out: List<u8>,
+) {
+  claim out.size == old out.size + patch_size(allowance)
+
+  end = out.size + patch_size(allowance)
+  var writer = Writer.append_to(replace(edit out, []))
+  levels = bands.measure_levels(spectrum)
+  clues.write(clues.choose(estimates, levels, allowance), levels, edit writer)
+  out = codes.finish(writer, end)
+}
+
+pub fn Frame.apply_patch(edit self, patch: [u8], allowance: Allowance) {
+  var reader = Reader(patch)
+  @clues = clues.read(edit reader, @levels, allowance)
+}

@@ -1,5 +1,7 @@
 // The part of a recording that repeats. Positions and lengths count samples of one channel.
 
+import ./clues { Allowance }
+import ./frame
 import ./mdct { frame_size }
 import ./splice { splice_size }
 import ./tones
@@ -29,6 +31,16 @@ fn Loop.last_seam_block(self) -> Size { @end.ceil_div(frame_size) + 3 }
 pub fn Loop.splice_position(self) -> Size {
   half = if @length() % frame_size >= splice_size { 0 } else { splice_size }
   @last_seam_block() * frame_size + half - @length()
+}
+
+// The first of the recording's own frames that's rendered for the splice.
+pub fn Loop.first_rejoined_frame(self) -> Size { @splice_position() / frame_size - 1 }
+
+// Returns how many frames have a patch, from that one on. It's as many as the shortest loop has
+// before its seam, if they fit in the 20 frames that a loop may add. Of those, the seam's frames
+// take up to 6, and its tones and the loop's own numbers take 152 bytes.
+pub fn patch_count(allowance: Allowance) -> Size {
+  min((14 * frame.byte_size(allowance) - 152) / frame.patch_size(allowance), 39)
 }
 
 // Tones are judged over this many frames on each side of the join.

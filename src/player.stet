@@ -207,7 +207,12 @@ fn Player.render_next(edit self, head: Head) {
   }
 
   @find_tones()
-  next = frame.read(@frame_bytes(@next_frame), @header.allowance)
+  var next = frame.read(@frame_bytes(@next_frame), @header.allowance)
+  if @course is some(course) and course.patch_for(@next_frame, @header.allowance) is some(patch) {
+    start = @header.patch_offset(course.region, patch)
+    next.apply_patch(@bytes[start..][..frame.patch_size(@header.allowance)], @header.allowance)
+  }
+
   @renderer.render(next, @next_frame, @steadiness, stereo.left_ear(head), edit @rendered)
   @next_frame += 1
 }

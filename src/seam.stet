@@ -3,15 +3,21 @@
 //
 //   frames     from the fade until just past the join, as loops.stet says
 //   128 bytes  the bins that hold a steady tone at the join
+//   patches    new clues for the recording's own frames, from the splice on
 //
 // A player finds other tones by itself. It can't compare the frames on the two sides of a join,
 // since they begin at different samples.
+//
+// Low bands average their direction over time, so just after the start, the recording's own clues
+// still point toward the intro. The patches point where they would after the loop's end.
 
 import math { pi }
+import ./analysis { Analyzer }
 import ./encoder { Layout, Options }
 import ./frame
 import ./loops { Loop, tone_reach }
 import ./mdct { Block, frame_size }
+import ./pulses
 import ./tones { Signs }
 import ./track { Track }
 
@@ -57,7 +63,28 @@ pub fn write(joined: [F32], region: Loop, options: Options) -> List<u8> {
   }
 
   tones.save(signs.steadiness(), edit seam)
+  write_patches(joined, region, options, edit seam)
   seam
+}
+
+fn write_patches(joined: [F32], region: Loop, options: Options, edit out: List<u8>) {
+  require joined.size == 4 * (2 * margin + region.fade)
+
+  // These frames are numbered as the recording's own are, so the first ones may be negative.
+  origin = region.start - region.fade - margin
+  first_patched = region.first_rejoined_frame()
+  var analyzer = Analyzer(), earlier = mdct.silent_block
+  for index in origin.ceil_div(frame_size)..first_patched + loops.patch_count(options.allowance) {
+    later = block_at(joined, index * frame_size - origin, options.layout)
+    var spectra = mdct.silent_block, pressure = pulses.silent_spectrum
+    mdct.forward(earlier, later, edit spectra)
+    earlier = later
+
+    estimates = analyzer.estimate(spectra)
+    if index < first_patched { continue }
+    for bin in 0..frame_size { pressure[bin] = spectra[bin][0] }
+    frame.write_patch(pressure, estimates, options.allowance, edit out)
+  }
 }
 
 fn block_at(samples: [F32], start: Size, layout: Layout) -> Block {

@@ -141,3 +141,19 @@ test "a sudden turn near the join doesn't click" (extra: Extra, offset: Offset) 
   // The tone itself moves by up to 0.015 from one sample to the next.
   expect largest_step(left) < 0.02 and largest_step(right) < 0.02
 }
+
+// Low bands average their direction over time, so the recording's own frames remember the intro.
+test "a low sound stays in its place after the join, wherever the intro was" {
+  (start, allowance) = (each(20_000, 20_700), each(1_008, 2_048, 16_384))
+  (hertz, intro_peak) = (each(60.0, 220.0, 500.0), each(0.1, 0.9))
+  (intro, body) = (cosine(start, hertz, intro_peak), cosine(96_000, hertz, 0.1))
+  samples = place(intro, -90.0) + place(body, 30.0)
+
+  var player = open_looping(samples, LoopOptions { start }, Options { allowance })
+  player.seek(start + 90_000)
+  for part in play(edit player, 72_000).chunks(2 * 2_400) {
+    (left, right) = ears(part)
+    heard = 2.0 * energy(left).sqrt().atan2(energy(right).sqrt()).to_degrees() - 90.0
+    expect heard.is_near(30.0, 3.0)
+  }
+}
