@@ -70,7 +70,7 @@ pub fn Course.patch_for(self, index: Size, allowance: Allowance) -> Size? {
 // Returns the first frame by which this lap's tones are judged, and the one after the last. That
 // leaves out an intro or a tail that isn't heard next to them.
 pub fn Course.frames_heard(self, frame_count: Size) -> (Size, Size) {
-  first = if @lap is :rejoined { @region.start / frame_size + 1 } else { 0 }
+  first = if @lap is :rejoined { @region.first_rejoined_frame() } else { 0 }
   (first, if @takes_seam() { @region.seam_end() } else { frame_count })
 }
 

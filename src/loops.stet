@@ -3,7 +3,6 @@
 import ./clues { Allowance }
 import ./frame
 import ./mdct { frame_size }
-import ./splice { splice_size }
 import ./tones
 
 // The least that a loop repeats, apart from its fade.
@@ -20,27 +19,20 @@ pub fn Loop.length(self) -> Size { @end - @start }
 // hold the fade, and then carry on past the end with the samples from the start. Each is numbered
 // as the frame that it stands in for.
 pub fn Loop.seam_start(self) -> Size { (@end - @fade) / frame_size }
-pub fn Loop.seam_end(self) -> Size { @last_seam_block() + 2 }
+pub fn Loop.seam_end(self) -> Size { (@splice_position() + @length()) / frame_size + 3 }
 
-// The seam's last whole block of samples. It's far enough past the start that the recording's own
-// frames for those samples, and the one before them, hold nothing of the intro.
-fn Loop.last_seam_block(self) -> Size { @end.ceil_div(frame_size) + 3 }
+// The first of the recording's own frames that holds nothing of the intro.
+pub fn Loop.first_rejoined_frame(self) -> Size { @start.ceil_div(frame_size) + 1 }
 
-// Where a player that has gone round leaves the seam. It's whichever half of the seam's last block
-// lies within one of the recording's own blocks.
-pub fn Loop.splice_position(self) -> Size {
-  half = if @length() % frame_size >= splice_size { 0 } else { splice_size }
-  @last_seam_block() * frame_size + half - @length()
-}
+// Where a player that has gone round leaves the seam, over the next 1,024 samples. It starts on the
+// recording's own frames one frame early, as a seek does.
+pub fn Loop.splice_position(self) -> Size { (@first_rejoined_frame() + 1) * frame_size }
 
-// The first of the recording's own frames that's rendered for the splice.
-pub fn Loop.first_rejoined_frame(self) -> Size { @splice_position() / frame_size - 1 }
-
-// Returns how many frames have a patch, from that one on. It's as many as the shortest loop has
-// before its seam, if they fit in the 20 frames that a loop may add. Of those, the seam's frames
-// take up to 6, and its tones and the loop's own numbers take 152 bytes.
+// Returns how many frames have a patch, from the first rejoined one on. It's as many as the
+// shortest loop has before its seam, if they fit in the 20 frames that a loop may add. Of those,
+// the seam's frames take up to 6, and its tones and the loop's own numbers take 152 bytes.
 pub fn patch_count(allowance: Allowance) -> Size {
-  min((14 * frame.byte_size(allowance) - 152) / frame.patch_size(allowance), 39)
+  min((14 * frame.byte_size(allowance) - 152) / frame.patch_size(allowance), 41)
 }
 
 // Tones are judged over this many frames on each side of the join.

@@ -26,12 +26,12 @@ const half = frame_size / 2
 pub type Weight = F32 where it.is_finite()
 
 // The rising half of Vorbis's window.
-const window = rising_window<frame_size>()
+pub const window = rising_window()
 
-pub fn rising_window<n>() -> [Weight; n] {
-  var weights: [Weight; n] = [0.0; n]
-  for i in 0..n {
-    sine = (pi / 2.0 * (F64(i) + 0.5) / F64(n)).sin()
+fn rising_window() -> [Weight; frame_size] {
+  var weights: [Weight; frame_size] = [0.0; frame_size]
+  for i in 0..frame_size {
+    sine = (pi / 2.0 * (F64(i) + 0.5) / F64(frame_size)).sin()
     weights[i] = F32((pi / 2.0 * sine * sine).sin())
   }
 

@@ -7,7 +7,7 @@ import ./frame
 import ./loops { Loop }
 import ./mdct { frame_size }
 import ./renderer { Renderer, Stereo }
-import ./splice { Stretch, splice_size }
+import ./splice
 import ./stereo { Head }
 import ./tones { Signs, Steadiness }
 
@@ -111,8 +111,7 @@ pub fn Player.play(edit self, head: Head, edit out: [F32]) -> Size {
       if is_silent_at(@bytes, @header.allowance, old @position + i / 2) { out[i] == 0.0 }
     }
 
-    @catch_up(head)
-    if @position == @next_stop() { @rejoin(head) }
+    if @position == @next_stop() { @rejoin(head) } else { @catch_up(head) }
 
     start = @cursor() % frame_size
     piece = min(min(frame_size - start, count - done), @next_stop() - @position)
@@ -139,6 +138,7 @@ pub fn Player.seek(edit self, position: Size) {
 
   @position = position
   @course = @course?.after_seek(position)
+  @forget_tones()
   @restart()
 }
 
@@ -155,11 +155,10 @@ pub fn Player.release(edit self) {
 
 // Forgets all that has been rendered.
 fn Player.restart(edit self) {
-  @forget_tones()
   @renderer = Renderer()
 
   // Starting a frame early gives the wash time to build up.
-  @next_frame = max(@position / frame_size - 1, 0)
+  @next_frame = max(@cursor() / frame_size - 1, 0)
 }
 
 fn Player.forget_tones(edit self) {
@@ -186,18 +185,31 @@ fn Player.catch_up(edit self, head: Head) {
 
 // Splices the seam onto the recording's own frames.
 fn Player.rejoin(edit self, head: Head) {
-  var earlier: Stretch = [0.0; 2 * splice_size]
-  earlier.copy_from(@rendered[2 * (@cursor() % frame_size)..][..2 * splice_size])
+  earlier = @look_ahead(head)
+  @restart()
+  to_mirror = @look_ahead(head)
 
   if edit @course is some(course) { course.lap = :rejoined }
+  @forget_tones()
   @restart()
   @catch_up(head)
-  start = @position % frame_size
-  splice.blend(earlier, edit @rendered[2 * start..2 * (start + splice_size)])
+  splice.blend(earlier, to_mirror, edit @rendered)
+}
+
+// Returns the next 1,024 pairs. That leaves the player a frame ahead, so it then has to restart.
+fn Player.look_ahead(edit self, head: Head) -> Stereo {
+  @catch_up(head)
+  var ahead = @rendered
+  start = 2 * (@cursor() % frame_size)
+  ahead.copy_items(start, 0, ahead.size - start)
+
+  @render_next(head)
+  ahead[ahead.size - start..].copy_from(@rendered[..start])
+  ahead
 }
 
 fn Player.render_next(edit self, head: Head) {
-  proved require @next_frame < @cursor() / frame_size + 2
+  proved require @next_frame <= @cursor() / frame_size + 2
   claim is_playing(self, old @bytes, old @header) and @position == old @position
   claim @next_frame == old @next_frame + 1
 

@@ -27,20 +27,50 @@ fn largest_step(sound: [F32]) -> F32 {
   largest
 }
 
+fn smooth(edit samples: [F32], decay: F32) {
+  for i in 0..samples.size {
+    samples[i] = decay * (samples.get(i - 4) else 0.0) + (1.0 - decay) * samples[i]
+  }
+}
+
 const long_fade = LoopOptions { start: 48_000, fade: 48_000 }
 
 test "a deep rumble doesn't tick" {
   var rumble = normal_wash(288_000, 2.0, seed: each(1..=4))
-  for _ in 0..2 {
-    for i in 0..rumble.size {
-      rumble[i] = 0.99 * (rumble.get(i - 4) else 0.0) + 0.01 * rumble[i]
-    }
-  }
+  for _ in 0..2 { smooth(edit rumble, 0.99) }
 
   var player = open_looping(rumble, long_fade)
   (left, right) = ears(play(edit player, 300_000))
   for ear in [left, right] {
     expect largest_step(ear[230_000..]) <= 1.5 * largest_step(ear[10_000..230_000])
+  }
+}
+
+// Returns what's above about 400 Hz.
+fn treble(take sound: List<F32>) -> List<F32> {
+  for _ in 0..4 {
+    var low: F32 = 0.0
+    for edit sample in sound {
+      low += 0.026 * (sample - low)
+      sample -= low
+    }
+  }
+
+  sound
+}
+
+// This has almost no treble to hide a thump. What it has comes from reversing the wash in every
+// other frame, and the splice is like one more reversal on top of that, so it has a few dB more.
+test "the deepest rumble has little more treble after the join than before it" {
+  var rumble = normal_wash(90_000, 2.0, seed: each(1..=8))
+  for _ in 0..3 { smooth(edit rumble, 0.9975) }
+
+  end = each(88_000, 88_400, 88_800)
+  var player = open_looping(rumble, LoopOptions { start: 20_000, end, fade: 10_000 })
+  (left, right) = ears(play(edit player, end + 10_000))
+  for ear in [treble(left), treble(right)] {
+    before = ear[10_000..end].chunks(512).map(part => energy(part)).max() else 0.0
+    for part in ear[end..].chunks(512) { expect energy(part) < 4.0 * before }
   }
 }
 
