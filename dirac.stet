@@ -57,6 +57,27 @@ pub fn encode_loop(
   wanted: LoopOptions = LoopOptions {},
   options: Options = Options {},
 ) -> List<u8> fails BadSamples | BadLoop {
+  spec plain = container.Header {
+    allowance: options.allowance,
+    sample_rate,
+    length: samples.size / 4,
+  }
+
+  claim succeeds
+    == (samples.size % 4 == 0
+      and samples.all(sample => sample.abs() <= 16.0)
+      and wanted.fits(plain.length))
+  claim if succeeds { loop_encoder.is_looped(result, plain, wanted) }
+
+  // The loop adds at most the size of its fade's frames, and 20 more.
+  claim if succeeds {
+    frames = plain.frame_count() + (wanted.fade + 1_023) / 1_024 + 20
+    result.size <= 22 + frames * (options.allowance / 8)
+  }
+
+  claim never panics
+  claim terminates
+
   var whole = LoopEncoder(sample_rate, wanted, options)
   whole.push(samples)
   whole.finish()

@@ -1,14 +1,15 @@
 // Rules that need both the encoder and the player. This file is only here for its proofs, and the
 // package's users can't import it.
 
-import ./dirac { Allowance, Encoder, Head, Options, Player, SampleRate }
+import ./dirac { Allowance, Encoder, Head, LoopEncoder, Options, Player, SampleRate }
 import ./src/analysis { Estimates }
 import ./src/bands { band_count }
 import ./src/clues
 import ./src/container { Header }
 import ./src/encoder { header_of, is_silent_during, samples_of }
 import ./src/frame { Frame }
-import ./src/player { is_playing }
+import ./src/loop_encoder { plain_header_of, wanted_by }
+import ./src/player { is_looping, is_playing }
 import ./src/pulses { Spectrum }
 
 // The player opens every recording that the encoder writes, whatever pieces it was given.
@@ -18,6 +19,22 @@ pub fn finish_and_open(take filled: Encoder) -> Player {
   claim succeeds and result.length() == header.length and result.sample_rate() == header.sample_rate
 
   Player.open(filled.finish())
+}
+
+// A recording that's long enough for its loop opens to loop, and tells the loop that was asked for.
+pub fn finish_and_loop(take filled: LoopEncoder) -> Player {
+  spec header = plain_header_of(old filled)
+  spec wanted = wanted_by(old filled)
+
+  claim succeeds == wanted.fits(header.length)
+  claim if succeeds {
+    is_looping(result)
+      and result.length() == header.length
+      and result.loop() is some(region)
+      and wanted.asks_for(region, header.length)
+  }
+
+  Player.open_looping(filled.finish())
 }
 
 // Writes a frame after any others, and reads it as the player does.
@@ -46,6 +63,25 @@ pub fn write_and_read(
   start = out.size
   frame.write(spectrum, estimates, allowance, edit out)
   frame.read(out[start..], allowance)
+}
+
+// A frame that's patched is played with the clues that the encoder chose for the patch.
+pub fn patch_and_read(
+  spectrum: Spectrum,
+  estimates: Estimates,
+  allowance: Allowance,
+  take patched: Frame,
+  take out: List<u8>,
+) -> Frame {
+  spec chosen = clues.choose(estimates, bands.measure_levels(spectrum), allowance)
+
+  require patched.levels == bands.measure_levels(spectrum)
+  claim every band in 0..band_count { result.clues[band].is_stored_form_of(chosen[band]) }
+
+  start = out.size
+  frame.write_patch(spectrum, estimates, allowance, edit out)
+  patched.apply_patch(out[start..], allowance)
+  patched
 }
 
 // Something that a caller did with a player, before the call that a claim is about.

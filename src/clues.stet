@@ -75,7 +75,7 @@ fn cut_for(clues: Clues, allowance: Allowance) -> Cut {
 }
 
 // A band that's more spread never has a finer direction, and the sharpest beats pure wash.
-spec fn favors_sharp_bands(clues: Clues) -> Bool {
+pub spec fn favors_sharp_bands(clues: Clues) -> Bool {
   every a in clues {
     every b in clues {
       (if a.spread >= b.spread { a.precision <= b.precision })

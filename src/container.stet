@@ -68,15 +68,43 @@ pub fn Header.patch_offset(self, region: Loop, patch: Size) -> Int {
   @tones_offset(region) + tones.saved_size + patch * frame.patch_size(@allowance)
 }
 
+// Whether all that a player reads is within a recording of this size.
+pub spec fn Header.fits_in(self, size: Int) -> Bool {
+  @offset_of(@frame_count()) <= size
+    and if @loop is some(region) {
+      region.end <= @length and @patch_offset(region, loops.patch_count(@allowance)) <= size
+    }
+}
+
 // Whether the bytes are laid out as above, with this header.
 pub spec fn is_recording(bytes: [u8], header: Header) -> Bool {
-  end = 18 + ((header.length + 1_023) / 1_024 + 1) * (header.allowance / 8)
+  frames_end = 18 + ((header.length + 1_023) / 1_024 + 1) * (header.allowance / 8)
+  end = frames_end
+    + if header.loop is some(region) { 24 + seam_size(region, header.allowance) } else { 0 }
   bytes.size == end + 4
-    and bytes.starts_with("DIR1")
+    and bytes.starts_with(if header.loop is none { "DIR1" } else { "DIR2" })
     and bytes.load_le16(4) == header.allowance
     and bytes.load_le32(6) == header.sample_rate
     and bytes.load_le64(10) == header.length
     and bytes.load_le32(end) == crc.crc32c_of(0, bytes[..end])
+    and if header.loop is some(region) {
+      region.end <= header.length and holds_loop(bytes, frames_end, region)
+    }
+}
+
+spec fn holds_loop(bytes: [u8], at: Int, region: Loop) -> Bool {
+  0 <= at <= bytes.size - 24
+    and bytes.load_le64(at) == region.start
+    and bytes.load_le64(at + 8) == region.end
+    and bytes.load_le64(at + 16) == region.fade
+}
+
+pub spec fn seam_size(region: Loop, allowance: Allowance) -> Int {
+  claim 24 + result <= ((region.fade + 1_023) / 1_024 + 20) * (allowance / 8)
+
+  (region.seam_end() - region.seam_start()) * (allowance / 8)
+    + 128
+    + loops.patch_count(allowance) * frame.patch_size(allowance)
 }
 
 pub spec fn has_silent_frame(bytes: [u8], allowance: Allowance, index: Int) -> Bool {
@@ -90,7 +118,10 @@ pub spec fn has_silent_frame(bytes: [u8], allowance: Allowance, index: Int) -> B
 // Fills in the space that was left for the header, and adds the checksum.
 pub fn seal(header: Header, edit bytes: List<u8>) {
   require bytes.size >= header_size
-  claim if old bytes.size == header.offset_of(header.frame_count()) { is_recording(bytes, header) }
+  claim if header.loop is none and old bytes.size == header.offset_of(header.frame_count()) {
+    is_recording(bytes, header)
+  }
+
   claim bytes.size == old bytes.size + checksum_size
   claim bytes[header_size..old bytes.size] == (old bytes)[header_size..]
 
@@ -104,17 +135,31 @@ pub fn seal(header: Header, edit bytes: List<u8>) {
 // Gives a loop to a recording that has none.
 pub fn add_loop(edit bytes: List<u8>, region: Loop, seam: [u8]) {
   require bytes.size >= header_size + checksum_size
+  claim every header: Header {
+    if is_recording(old bytes, header)
+        and header.loop is none
+        and region.end <= header.length
+        and seam.size == seam_size(region, header.allowance) {
+      is_recording(bytes, Header { ..header, loop: region })
+    }
+  }
+
+  // The rest of the header, and every frame, is as it was.
+  claim bytes.size == old bytes.size + loop_size + seam.size
+  claim bytes[4..old bytes.size - checksum_size] == (old bytes)[4..old bytes.size - checksum_size]
 
   bytes.truncate(bytes.size - checksum_size)
   bytes[..4].copy_from(loop_magic)
-  for number in [region.start, region.end, region.fade] { bytes.put_le64(u64(number)) }
+  bytes.put_le64(u64(region.start))
+  bytes.put_le64(u64(region.end))
+  bytes.put_le64(u64(region.fade))
   bytes.extend(seam)
   bytes.put_le32(crc.crc32c(0, bytes))
 }
 
 // Checks a whole recording, and returns its header.
 pub fn check(bytes: [u8]) -> Header fails Damaged {
-  claim if succeeds { result.offset_of(result.frame_count()) <= bytes.size }
+  claim if succeeds { result.fits_in(bytes.size) }
   claim if succeeds { is_recording(bytes, result) }
   claim every header: Header {
     if is_recording(bytes, header) { succeeds and result == header }

@@ -18,6 +18,15 @@ pub data Course { region: Loop, rounds: Rounds = :forever, lap: Lap = :direct }
 // A release this close to the fade is too late, since the seam may already have been rendered.
 const release_notice = 4_096
 
+// Whether a player on this course can be at a position.
+pub spec fn Course.allows(self, position: Int) -> Bool {
+  (if @rounds is not :no_more { position < @region.end }) and match @lap {
+    :direct => true
+    :joining => @region.start <= position <= @region.splice_position() and @rounds is not :once
+    :rejoined => position >= @region.splice_position()
+  }
+}
+
 // Returns how many pairs are left to play in a recording of some length, if there's a limit.
 pub fn Course.pairs_left(self, position: Size, length: Size) -> Int? {
   match @rounds {

@@ -58,7 +58,7 @@ pub unique type Encoder {
   later: Block,  // The frame that's being filled.
   given: ProofOnly<List<F32>>,
 }
-  claim @given.size == 4 * @header.length
+  claim @given.size == 4 * @header.length and @header.loop is none
   // Each frame is written as soon as it's full.
   claim @track.was_silent.size == @header.length / frame_size
     and @track.allowance == @header.allowance

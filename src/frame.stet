@@ -105,16 +105,30 @@ pub fn write_patch(
   allowance: Allowance,
   edit out: List<u8>,
 ) {
-  claim out.size == old out.size + patch_size(allowance)
+  spec measured = bands.measure_levels(spectrum)
 
+  claim out.size == old out.size + patch_size(allowance)
+  claim clues.code(clues.choose(estimates, measured, allowance), measured)
+    .is_prefix_of(bits_in(out[old out.size..]))
+
+  spec before = out
   end = out.size + patch_size(allowance)
   var writer = Writer.append_to(replace(edit out, []))
   levels = bands.measure_levels(spectrum)
   clues.write(clues.choose(estimates, levels, allowance), levels, edit writer)
   out = codes.finish(writer, end)
+  proof codes.bits_split(out, before.size)
 }
 
 pub fn Frame.apply_patch(edit self, patch: [u8], allowance: Allowance) {
+  claim clues.favors_sharp_bands(@clues)
+  claim every chosen: Clues {
+    if clues.code(chosen, @levels).is_prefix_of(bits_in(patch))
+        and clues.can_be_stored(chosen, @levels, allowance) {
+      every band in 0..bands.band_count { @clues[band].is_stored_form_of(chosen[band]) }
+    }
+  }
+
   var reader = Reader(patch)
   @clues = clues.read(edit reader, @levels, allowance)
 }

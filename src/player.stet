@@ -30,14 +30,44 @@ pub type Player {
   renderer: Renderer = Renderer(),
   rendered: Stereo = [0.0; 2 * frame_size],  // What the frame before next_frame gave.
 } where position <= header.length
-  claim @header.offset_of(@header.frame_count()) <= @bytes.size
-  claim @next_frame <= @position / frame_size + 2
-  claim if has_silent_frame(@bytes, @header.allowance, @next_frame - 1) { @renderer.was_silent }
-  claim if @next_frame == @position / frame_size + 2 {
+  claim @header.fits_in(@bytes.size)
+  claim if @course is some(course) {
+    @header.loop == course.region
+      and course.allows(@position)
+      and if course.lap is :rejoined { @next_frame >= course.region.first_rejoined_frame() }
+  }
+  claim if @course is none { @next_frame <= @position / frame_size + 2 }
+  claim if @course is none and has_silent_frame(@bytes, @header.allowance, @next_frame - 1) {
+    @renderer.was_silent
+  }
+  claim if @course is none and @next_frame == @position / frame_size + 2 {
     if is_silent_at(@bytes, @header.allowance, @position) {
       every sample in @rendered { sample == 0.0 }
     }
   }
+
+// Whether a player plays only the recording's own frames, as one that wasn't opened to loop does.
+pub spec fn is_straight(player: Player) -> Bool { player.course is none }
+
+pub spec fn is_looping(player: Player) -> Bool { player.pairs_left() is none }
+
+// Where a looping player is, once it has played this far from the recording's beginning.
+pub spec fn position_after(region: Loop, played: Int) -> Int {
+  if played < region.end {
+    played
+  } else {
+    region.start + (played - region.end) % (region.end - region.start)
+  }
+}
+
+proof fn plays_on(region: Loop, played: Int, more: Int) {
+  spec reached = position_after(region, played) + more
+
+  claim if played >= 0 and more >= 0 and reached <= region.end {
+    position_after(region, played + more)
+      == if reached == region.end { region.start } else { reached }
+  }
+}
 
 // Whether both of the frames that make up a position's samples are silent.
 pub spec fn is_silent_at(recording: [u8], allowance: Allowance, position: Int) -> Bool {
@@ -54,7 +84,9 @@ pub spec fn is_playing(player: Player, recording: [u8], header: Header) -> Bool 
 pub fn Player.open(take recording: List<u8>) -> Player fails Damaged {
   claim never panics
   claim if succeeds {
-    result.position == 0 and container.is_recording(old recording, result.header)
+    result.position == 0
+      and is_straight(result)
+      and container.is_recording(old recording, result.header)
   }
 
   claim every wanted: Header {
@@ -69,6 +101,23 @@ pub fn Player.open(take recording: List<u8>) -> Player fails Damaged {
 
 // Opens a recording to play its intro once, and then its loop forever.
 pub fn Player.open_looping(take recording: List<u8>) -> Player fails Damaged | NoLoop {
+  claim never panics
+  claim if succeeds {
+    result.position == 0
+      and is_looping(result)
+      and container.is_recording(old recording, result.header)
+  }
+
+  claim every wanted: Header {
+    if container.is_recording(old recording, wanted) {
+      if wanted.loop is none {
+        fails
+      } else {
+        succeeds and is_playing(result, old recording, wanted)
+      }
+    }
+  }
+
   header = container.check(recording)
   region = header.loop else fail NoLoop {}
   Player { bytes: recording, header, course: Course { region } }
@@ -86,12 +135,29 @@ pub fn Player.play(edit self, head: Head, edit out: [F32]) -> Size {
   require out.size % 2 == 0
 
   // Nothing here depends on the head.
-  claim result == min(out.size / 2, old @length() - old @position)
-  claim @position == old @position + result and @length() == old @length()
-  claim is_playing(self, old @bytes, old @header)
+  claim if is_straight(old self) {
+    result == min(out.size / 2, old @length() - old @position)
+      and @position == old @position + result
+      and is_straight(self)
+  }
 
+  claim if (old self).pairs_left() is some(left) {
+    result == min(out.size / 2, left)
+      and @pairs_left() is some(rest)
+      and rest == left - result
+      and (if rest == 0 { @position == @length() })
+  } else {
+    result == out.size / 2
+      and is_looping(self)
+      and @loop() is some(region)
+      and @position == position_after(region, old @position + result)
+  }
+
+  claim is_playing(self, old @bytes, old @header) and @length() == old @length()
+
+  claim every i in 2 * result..out.size { out[i] == 0.0 }
   claim every i in 0..out.size {
-    if i / 2 >= result or is_silent_at(@bytes, @header.allowance, old @position + i / 2) {
+    if is_straight(old self) and is_silent_at(@bytes, @header.allowance, old @position + i / 2) {
       out[i] == 0.0
     }
   }
@@ -104,21 +170,39 @@ pub fn Player.play(edit self, head: Head, edit out: [F32]) -> Size {
   count = min(out.size / 2, @pairs_left() else out.size / 2)
   var done: Size = 0
   while done < count {
-    invariant is_playing(self, old @bytes, old @header)
-      and @position == old @position + done
-      and done <= count
-    invariant every i in 0..2 * done {
-      if is_silent_at(@bytes, @header.allowance, old @position + i / 2) { out[i] == 0.0 }
+    invariant is_playing(self, old @bytes, old @header) and done <= count
+    invariant if is_straight(old self) { is_straight(self) and @position == old @position + done }
+    invariant if (old self).pairs_left() is some(left) {
+      @pairs_left() is some(rest) and rest == left - done
+    } else {
+      is_looping(self)
+        and @loop() is some(region)
+        and @position == position_after(region, old @position + done)
     }
 
-    if @position == @next_stop() { @rejoin(head) } else { @catch_up(head) }
+    invariant every i in 0..2 * done {
+      if is_straight(old self) and is_silent_at(@bytes, @header.allowance, old @position + i / 2) {
+        out[i] == 0.0
+      }
+    }
+
+    if @position == @next_stop() { @rejoin(head) } else { @render_through(@cursor(), head) }
 
     start = @cursor() % frame_size
     piece = min(min(frame_size - start, count - done), @next_stop() - @position)
     out[2 * done..2 * (done + piece)].copy_from(@rendered[2 * start..2 * (start + piece)])
+    prove if is_looping(self) and @loop() is some(region) {
+      position_after(region, old @position + done + piece)
+        == if @position + piece == region.end { region.start } else { @position + piece }
+    } by {
+      if @loop() is some(region) { plays_on(region, old @position + done, piece) }
+    }
+
     done += piece
     @position += piece
-    if edit @course is some(course) and course.takes_seam() and @position == course.region.end {
+    if edit @course is some(course)
+        and course.rounds is not :no_more
+        and @position == course.region.end {
       @position = course.region.start
       course.go_round()
     }
@@ -133,18 +217,41 @@ pub fn Player.seek(edit self, position: Size) {
   require position <= @length()
   claim @position == position and @length() == old @length()
   claim is_playing(self, old @bytes, old @header)
+  claim if is_looping(old self) and @loop() is some(region) and position < region.end {
+    is_looping(self)
+  } else {
+    is_straight(self)
+  }
+
   claim never allocates
   claim never panics
 
-  @position = position
-  @course = @course?.after_seek(position)
   @forget_tones()
-  @restart()
+  @restart(position, @course?.after_seek(position))
 }
 
 // Lets a looping player play on through the loop's end, without the fade, and finish with the tail.
 // If it's in the fade, or within 4,096 pairs of it, it first goes round once more.
 pub fn Player.release(edit self) {
+  claim @position == old @position and is_playing(self, old @bytes, old @header)
+  claim if is_looping(old self) {
+    @loop() is some(region)
+      and @pairs_left() is some(left)
+      and left
+        == @length()
+          - @position
+          + if @position >= region.end - region.fade - 4_096 {
+            region.end - region.start
+          } else {
+            0
+          }
+  } else {
+    identical(self, old self)
+  }
+
+  claim never allocates
+  claim never panics
+
   if edit @course is some(course) and course.rounds is :forever {
     course.release(@position)
 
@@ -153,12 +260,17 @@ pub fn Player.release(edit self) {
   }
 }
 
-// Forgets all that has been rendered.
-fn Player.restart(edit self) {
+// Forgets all that has been rendered, and carries on from a position.
+fn Player.restart(edit self, position: Size, course: Course?) {
+  proved require position <= @length()
+  proved require if course is some(next) { @header.loop == next.region and next.allows(position) }
+
+  @position = position
+  @course = course
   @renderer = Renderer()
 
   // Starting a frame early gives the wash time to build up.
-  @next_frame = max(@cursor() / frame_size - 1, 0)
+  @next_frame = max((course?.cursor(position) else position) / frame_size - 1, 0)
 }
 
 fn Player.forget_tones(edit self) {
@@ -178,39 +290,58 @@ fn Player.pairs_left(self) -> Int? {
 fn Player.cursor(self) -> Int { @course?.cursor(@position) else @position }
 fn Player.next_stop(self) -> Int { @course?.next_stop() else @length() }
 
-// The samples that start at n * frame_size come from frames n and n + 1.
-fn Player.catch_up(edit self, head: Head) {
-  while @next_frame < @cursor() / frame_size + 2 { @render_next(head) }
+// Renders the block that holds a cursor. Block n comes from frames n and n + 1.
+inline fn Player.render_through(edit self, cursor: Int, head: Head) {
+  while @next_frame < cursor / frame_size + 2 { @render_next(head) }
 }
 
 // Splices the seam onto the recording's own frames.
 fn Player.rejoin(edit self, head: Head) {
+  proved require @is_at_splice()
+  claim is_playing(self, old @bytes, old @header) and @position == old @position
+  claim @course is some(course)
+    and old @course is some(before)
+    and course == Course { ..before, lap: :rejoined }
+
   earlier = @look_ahead(head)
-  @restart()
+  @restart(@position, @course)
   to_mirror = @look_ahead(head)
 
-  if edit @course is some(course) { course.lap = :rejoined }
   @forget_tones()
-  @restart()
-  @catch_up(head)
+  @restart(@position, @course.map(course => Course { ..course, lap: :rejoined }))
+  @render_through(@position, head)
   splice.blend(earlier, to_mirror, edit @rendered)
+}
+
+spec fn Player.is_at_splice(self) -> Bool {
+  @course is some(course)
+    and course.lap is :joining
+    and @position == course.region.splice_position()
 }
 
 // Returns the next 1,024 pairs. That leaves the player a frame ahead, so it then has to restart.
 fn Player.look_ahead(edit self, head: Head) -> Stereo {
-  @catch_up(head)
+  proved require @is_at_splice()
+  claim is_playing(self, old @bytes, old @header)
+    and @position == old @position
+    and @course == old @course
+
+  @render_through(@cursor(), head)
   var ahead = @rendered
   start = 2 * (@cursor() % frame_size)
   ahead.copy_items(start, 0, ahead.size - start)
 
-  @render_next(head)
+  @render_through(@cursor() + frame_size, head)
   ahead[ahead.size - start..].copy_from(@rendered[..start])
   ahead
 }
 
 fn Player.render_next(edit self, head: Head) {
-  proved require @next_frame <= @cursor() / frame_size + 2
-  claim is_playing(self, old @bytes, old @header) and @position == old @position
+  proved require @next_frame < @cursor() / frame_size + if @is_at_splice() { 3 } else { 2 }
+  proved require @position < @length()
+  claim is_playing(self, old @bytes, old @header)
+    and @position == old @position
+    and @course == old @course
   claim @next_frame == old @next_frame + 1
 
   // Precisions aren't stored, so they're only right if the allowance is exactly the encoder's.
@@ -231,7 +362,7 @@ fn Player.render_next(edit self, head: Head) {
 
 // Works out the next frame's steadiness, which is the same wherever the player started from.
 fn Player.find_tones(edit self) {
-  (first, last) = @course?.frames_heard(@header.frame_count()) else (0, @header.frame_count())
+  (first, last) = @frames_heard()
   (start, end) = tones.frames_to_judge(@next_frame - first, last - first)
   @judge(first + start, first + end)
 
@@ -239,6 +370,10 @@ fn Player.find_tones(edit self) {
     saved = @bytes[@header.tones_offset(course.region)..][..tones.saved_size]
     tones.add_saved(saved, edit @steadiness)
   }
+}
+
+fn Player.frames_heard(self) -> (Size, Size) {
+  @course?.frames_heard(@header.frame_count()) else (0, @header.frame_count())
 }
 
 fn Player.judge(edit self, start: Size, end: Size) {
@@ -254,13 +389,18 @@ fn Player.judge(edit self, start: Size, end: Size) {
 }
 
 fn Player.frame_bytes(self, index: Size) -> [u8] {
-  claim result == @bytes[18 + index * (@header.allowance / 8)..][..@header.allowance / 8]
-  claim if has_silent_frame(@bytes, @header.allowance, index) { frame.holds_silence(result) }
+  require index < @frames_heard().1
+  claim if @course is none {
+    result == @bytes[18 + index * (@header.allowance / 8)..][..@header.allowance / 8]
+  }
+
+  claim if @course is none and has_silent_frame(@bytes, @header.allowance, index) {
+    frame.holds_silence(result)
+  }
 
   if @course is some(course) and course.is_in_seam(index) {
-    return @bytes[@header.seam_offset_of(course.region, index)..][..frame.byte_size(
-      @header.allowance
-    )]
+    start = @header.seam_offset_of(course.region, index)
+    return @bytes[start..][..frame.byte_size(@header.allowance)]
   }
 
   @bytes[@header.offset_of(index)..@header.offset_of(index + 1)]

@@ -13,6 +13,7 @@
 
 import math { pi }
 import ./analysis { Analyzer }
+import ./container
 import ./encoder { Layout, Options }
 import ./frame
 import ./loops { Loop, tone_reach }
@@ -29,6 +30,7 @@ pub const margin = loops.min_length
 // `closing` leads up to the loop's end, and `opening` begins a fade's length before its start.
 pub fn join(take closing: List<F32>, opening: [F32], fade: Size) -> List<F32> {
   require closing.size == 4 * (margin + fade) and opening.size == closing.size
+  claim result.size == 4 * (2 * margin + fade)
 
   for i in 0..fade {
     angle = pi / 2.0 * (F64(i) + 0.5) / F64(fade)
@@ -45,12 +47,15 @@ pub fn join(take closing: List<F32>, opening: [F32], fade: Size) -> List<F32> {
 // Returns the seam for the samples that `join` gave.
 pub fn write(joined: [F32], region: Loop, options: Options) -> List<u8> {
   require joined.size == 4 * (2 * margin + region.fade)
+  claim result.size == container.seam_size(region, options.allowance)
 
   // The frames outside the seam let the directions settle, and show which tones are steady.
   origin = region.end - region.fade - margin
   (first, end) = (origin.ceil_div(frame_size), region.end / frame_size + tone_reach)
   var track = Track(options.allowance)
   for index in first..end {
+    invariant track.was_silent.size == index - first and track.allowance == options.allowance
+
     track.add(block_at(joined, index * frame_size - origin, options.layout))
   }
 
@@ -69,12 +74,17 @@ pub fn write(joined: [F32], region: Loop, options: Options) -> List<u8> {
 
 fn write_patches(joined: [F32], region: Loop, options: Options, edit out: List<u8>) {
   require joined.size == 4 * (2 * margin + region.fade)
+  claim out.size
+    == old out.size + loops.patch_count(options.allowance) * frame.patch_size(options.allowance)
 
   // These frames are numbered as the recording's own are, so the first ones may be negative.
   origin = region.start - region.fade - margin
   first_patched = region.first_rejoined_frame()
   var analyzer = Analyzer(), earlier = mdct.silent_block
   for index in origin.ceil_div(frame_size)..first_patched + loops.patch_count(options.allowance) {
+    invariant out.size
+      == old out.size + max(index - first_patched, 0) * frame.patch_size(options.allowance)
+
     later = block_at(joined, index * frame_size - origin, options.layout)
     var spectra = mdct.silent_block, pressure = pulses.silent_spectrum
     mdct.forward(earlier, later, edit spectra)

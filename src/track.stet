@@ -55,11 +55,16 @@ pub fn Track.add(edit self, block: Block) {
 }
 
 // Returns the frames that have been written.
-pub fn Track.frames(self) -> [u8] { @out[container.header_size..] }
+pub fn Track.frames(self) -> [u8] {
+  claim result.size == @was_silent.size * frame.byte_size(@allowance)
+
+  @out[container.header_size..]
+}
 
 // Returns the recording.
 pub fn Track.seal(take self, header: Header) -> List<u8> {
   proved require header.allowance == @allowance and header.frame_count() == @was_silent.size
+  proved require header.loop is none
   claim container.is_recording(result, header)
   claim result[container.header_size..old @out.size] == (old @out)[container.header_size..]
   claim has_silent_frames(result, header.allowance, old @was_silent)
