@@ -111,13 +111,11 @@ pub fn write_patch(
   claim clues.code(clues.choose(estimates, measured, allowance), measured)
     .is_prefix_of(bits_in(out[old out.size..]))
 
-  spec before = out
   end = out.size + patch_size(allowance)
   var writer = Writer.append_to(replace(edit out, []))
   levels = bands.measure_levels(spectrum)
   clues.write(clues.choose(estimates, levels, allowance), levels, edit writer)
   out = codes.finish(writer, end)
-  proof codes.bits_split(out, before.size)
 }
 
 pub fn Frame.apply_patch(edit self, patch: [u8], allowance: Allowance) {

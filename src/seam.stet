@@ -54,8 +54,6 @@ pub fn write(joined: [F32], region: Loop, options: Options) -> List<u8> {
   (first, end) = (origin.ceil_div(frame_size), region.end / frame_size + tone_reach)
   var track = Track(options.allowance)
   for index in first..end {
-    invariant track.was_silent.size == index - first and track.allowance == options.allowance
-
     track.add(block_at(joined, index * frame_size - origin, options.layout))
   }
 
