@@ -18,15 +18,15 @@ pub fn Loop.length(self) -> Size { @end - @start }
 // A recording's own frames lead on into its tail, so a loop has more of them, called its seam. They
 // hold the fade, and then carry on past the end with the samples from the start. Each is numbered
 // as the frame that it stands in for.
-pub fn Loop.seam_start(self) -> Size { (@end - @fade) / frame_size }
-pub fn Loop.seam_end(self) -> Size { (@splice_position() + @length()) / frame_size + 3 }
+internal fn Loop.seam_start(self) -> Size { (@end - @fade) / frame_size }
+internal fn Loop.seam_end(self) -> Size { (@splice_position() + @length()) / frame_size + 3 }
 
 // The first of the recording's own frames that holds nothing of the intro.
-pub fn Loop.first_rejoined_frame(self) -> Size { @start.ceil_div(frame_size) + 1 }
+internal fn Loop.first_rejoined_frame(self) -> Size { @start.ceil_div(frame_size) + 1 }
 
 // Where a player that has gone round leaves the seam, over the next 1,024 samples. It starts on the
 // recording's own frames one frame early, as a seek does.
-pub fn Loop.splice_position(self) -> Size { (@first_rejoined_frame() + 1) * frame_size }
+internal fn Loop.splice_position(self) -> Size { (@first_rejoined_frame() + 1) * frame_size }
 
 // Returns how many frames have a patch, from the first rejoined one on. It's as many as the
 // shortest loop has before its seam, if they fit in the 20 frames that a loop may add. Of those,
@@ -65,7 +65,7 @@ pub spec fn LoopOptions.asks_for(self, found: Loop, length: Int) -> Bool {
   found.start == @start and found.end == (@end else length) and found.fade == @fade
 }
 
-pub fn LoopOptions.for_length(self, length: Size) -> Loop fails BadLoop {
+internal fn LoopOptions.for_length(self, length: Size) -> Loop fails BadLoop {
   claim succeeds == @fits(length)
   claim if succeeds { @asks_for(result, length) }
 

@@ -106,7 +106,7 @@ test "the seam has the sound that one long recording would have there" (
 
   seam = looped[18 + ((end + tail).ceil_div(1_024) + 1) * 256 + 24..]
   first = (end - fade) / 1_024
-  for index in first..Loop { start, end, fade }.seam_end() {
+  for index in first..((start.ceil_div(1_024) + 2) * 1_024 + end - start) / 1_024 + 3 {
     found = frame.read(seam[(index - first) * 256..][..256], 2_048)
     wanted = frame.read(long[18 + index * 256..][..256], 2_048)
     expect found.levels == wanted.levels and found.clues == wanted.clues
