@@ -1,5 +1,6 @@
 // Plays a recording in stereo.
 
+import hint
 import ./clues { Allowance }
 import ./container { Damaged, Header, SampleRate, has_silent_frame }
 import ./course { Course }
@@ -302,6 +303,9 @@ fn Player.rejoin(edit self, head: Head) {
   claim @course is some(course)
     and old @course is some(before)
     and course == Course { ..before, lap: :rejoined }
+
+  // Inlined, this would take its 16 KB of stack even from a player that doesn't loop.
+  hint.no_inline()
 
   earlier = @look_ahead(head)
   @restart(@position, @course)
