@@ -1,8 +1,8 @@
 import crc
-import dirac { Allowance, Head, Player }
+import dirac { Allowance, Head, Loop, LoopOptions, Player }
 import random
 import /src/frame
-import ./scenes { decibels, difference, ears, play_rest, tone, wash }
+import ./scenes { decibels, difference, ears, energy, place, play, play_rest, tone, unroll, wash }
 
 // 2,048 samples of 300 Hz from the left and 5,000 Hz from the right, saved by the first version.
 const two_tones: [u8] = embed "two_tones.dirac"
@@ -12,6 +12,25 @@ test "a recording that was saved earlier still plays" {
   (low, high) = (tone(2_048, 300.0), tone(2_048, 5_000.0))
   expect decibels(low, difference(left, low)) > 20.0
   expect decibels(high, difference(right, high)) > 20.0
+}
+
+// 52,000 samples of 300 Hz, from the right for the first 3,000 and then from the left, saved by the
+// first version that had loops.
+const saved_loop: [u8] = embed "loop.dirac"
+
+test "a loop that was saved earlier still goes round" {
+  var player = Player.open_looping(copy saved_loop)
+  region = Loop { start: 5_000, end: 51_100, fade: 2_000 }
+  expect player.loop() == region
+
+  long = unroll(place(tone(52_000, 300.0), 90.0), region, 120_000)
+  expected = List.filled_by(120_000, i => long[4 * i])
+  (left, right) = ears(play(edit player, 120_000))
+  for start in 48_000..119_000 by 1_000 {
+    (heard, wanted) = (left[start..][..1_000], expected[start..][..1_000])
+    expect decibels(wanted, difference(heard, wanted)) > 30.0
+    expect energy(right[start..][..1_000]) < 0.001 * energy(wanted)
+  }
 }
 
 // Adds up all that the player finds in some frames of random bytes, each number with its own
@@ -52,6 +71,18 @@ test "random frames with a good checksum play as finite samples" (seed: u32, hea
   recording.extend(rng.bytes(frame_bytes))
   recording.put_le32(crc.crc32c(0, recording))
   expect play_rest(Player.open(recording), head).all(sample => sample.is_finite())
+}
+
+test "a random seam with a good checksum plays as finite samples" (seed: u32, head: Head) {
+  var recording = copy saved_loop, rng = random.new(seed)
+  seam_start = 18 + 52 * 126 + 24
+  recording.truncate(seam_start)
+  recording.extend(rng.bytes(saved_loop.size - 4 - seam_start))
+  recording.put_le32(crc.crc32c(0, recording))
+
+  var player = Player.open_looping(recording)
+  player.seek(48_000)
+  expect play(edit player, 50_000, head).all(sample => sample.is_finite())
 }
 
 test "a sample rate of zero is refused" {
