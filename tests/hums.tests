@@ -525,12 +525,12 @@ test "a tone that lasts a second, half of it on each side of the join, is steady
 }
 
 test "a hum that's only in the intro or the tail doesn't narrow the loop's wash" {
-  (start, end) = (48_000, 144_000)
-  var hums = sine(60.0)
-  for hertz in [120.0, 180.0, 240.0] { hums = mix(hums, sine(hertz)) }
+  (start, end) = (40_000, 144_000)
+  var hums = sine(60.0, 0.5)
+  for hertz in 120..=600 by 60 { hums = mix(hums, sine(F64(hertz), 0.5)) }
   hums[start..end].fill(0.0)
 
   var player = open_looping(mix(place(hums, 0.0), rumble()), LoopOptions { start, end })
   player.seek(end - 24_000)
-  for part in play(edit player, 48_000).chunks(2 * 24_000) { expect correlation(part).abs() < 0.2 }
+  for part in play(edit player, 48_000).chunks(2 * 12_000) { expect correlation(part).abs() < 0.2 }
 }

@@ -1,9 +1,10 @@
 // What's heard as a loop goes round.
 
-import dirac { Allowance, Head, Loop, LoopOptions, Options }
+import dirac { Allowance, Head, Layout, Loop, LoopOptions, Options }
 import math { tau }
 import ./scenes {
-  Pose, decibels, difference, ears, energy, noise, normal_wash, open_looping, place, play, unroll,
+  Pose, decibels, difference, ears, energy, heard_angle, noise, normal_wash, open, open_looping,
+  place, play, play_rest, unroll,
 }
 
 fn cosine(length: Size, hertz: F64, peak: F64) -> List<F32> {
@@ -182,8 +183,27 @@ test "a low sound stays in its place after the join, wherever the intro was" {
   var player = open_looping(samples, LoopOptions { start }, Options { allowance })
   player.seek(start + 90_000)
   for part in play(edit player, 72_000).chunks(2 * 2_400) {
-    (left, right) = ears(part)
-    heard = 2.0 * energy(left).sqrt().atan2(energy(right).sqrt()).to_degrees() - 90.0
-    expect heard.is_near(30.0, 3.0)
+    expect heard_angle(part).is_near(30.0, 3.0)
+  }
+}
+
+test "a low sound that changes place at the join settles as it would in one long recording" {
+  (layout, end) = (each(Layout.all), each(96_000, 96_800))
+  hum = cosine(end, 60.0, 0.3)
+  samples = place(hum[..48_000], 20.0) + place(hum[48_000..], -40.0)
+  long = play_rest(open(unroll(samples, Loop { start: 0, end, fade: 0 }, end + 60_000)))
+
+  var given = copy samples
+  if layout is :fuma {
+    given.clear()
+    for row in samples.chunks(4) {
+      given.extend([row[0] / F32(2).sqrt(), row[3], row[1], row[2]])
+    }
+  }
+
+  var player = open_looping(given, LoopOptions {}, Options { layout })
+  stereo = play(edit player, end + 48_000)
+  for at in 2 * end..stereo.size by 4_800 {
+    expect heard_angle(stereo[at..][..4_800]).is_near(heard_angle(long[at..][..4_800]), 5.0)
   }
 }

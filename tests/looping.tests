@@ -2,8 +2,8 @@
 
 import dirac { Head, Loop, LoopOptions, Options, Player }
 import ./scenes {
-  decibels, difference, ears, noise, normal_wash, open, open_looping, place, play, play_rest,
-  unroll,
+  decibels, difference, ears, mix, noise, normal_wash, open, open_looping, place, play, play_rest,
+  tone, unroll,
 }
 
 fn example() -> Player {
@@ -107,26 +107,42 @@ test "a player that's released at once plays what one that never looped does" {
 
 type Played = Int where 0 <= it <= 110_000
 
-test "whenever it's released, it plays whole passes and then the end as it was recorded" (
-  drawn: Played,
-) {
-  set_time_limit(120s)
+fn expect_whole_passes(released: Played) {
   (start, end, fade) = (5_000, 55_001, 3_000)
   samples = place(noise(58_000), 90.0)
-  for released in [drawn, 47_904, 47_905, 55_001, 58_000] {
-    var player =
-      open_looping(samples, LoopOptions { start, end, fade }, Options { allowance: 16_384 })
-    before = play(edit player, released)
-    player.release()
+  var player =
+    open_looping(samples, LoopOptions { start, end, fade }, Options { allowance: 16_384 })
+  before = play(edit player, released)
+  player.release()
 
-    // It goes round at the end of each pass whose fade it came within 4,096 pairs of.
-    rounds = (released - (end - fade - 4_096)).floor_div(end - start) + 1
-    expected = unroll(samples, Loop { start, end, fade }, start + rounds * (end - start))
-      + samples[4 * start..]
-    (left, _) = ears(before + play(edit player, expected.size / 4 - released))
-    expect count_rest(edit player) == 0
-    expect List
-      .filled_by(left.size, i => left[i] - expected[4 * i])
-      .all(error => error.abs() < 0.005)
-  }
+  // It goes round at the end of each pass whose fade it came within 4,096 pairs of.
+  rounds = (released - (end - fade - 4_096)).floor_div(end - start) + 1
+  faded = unroll(samples, Loop { start, end, fade }, start + rounds * (end - start))
+  expected = faded + samples[4 * start..]
+  (left, _) = ears(before + play(edit player, expected.size / 4 - released))
+  expect count_rest(edit player) == 0
+  for i, sample in left { expect sample.is_near(expected[4 * i], 0.005) }
+}
+
+test "whenever it's released, it plays whole passes and then the end as it was recorded" (
+  released: Played,
+) {
+  expect_whole_passes(released)
+}
+
+test "that holds on each side of the notice, at the join, and just before and in the splice" {
+  expect_whole_passes(each(47_904, 47_905, 55_001, 57_169, 58_000))
+}
+
+// While it loops, the player reads ahead into the seam, which here has no tone.
+test "after a release, a hum in the tail plays as it does without looping" {
+  var hum = tone(120_000, 60.0)
+  hum[..96_000].fill(0.0)
+  samples = mix(place(hum, 0.0), normal_wash(120_000, 1.0))
+  var player = open_looping(samples, LoopOptions { end: 96_000 })
+  _ = play(edit player, 91_000)
+  player.release()
+
+  expected = play_rest(open(samples))[2 * 96_000..]
+  expect decibels(expected, difference(play_rest(player)[2 * 5_000..], expected)) > 60.0
 }

@@ -132,6 +132,12 @@ pub fn decibels(sound: [F32], other: [F32]) -> F32 {
   10.0 * (energy(sound) / energy(other)).log10()
 }
 
+// How far to the left a listener would place a sound, in degrees, by the law of panning.
+pub fn heard_angle(stereo: [F32]) -> F32 {
+  (left, right) = ears(stereo)
+  2.0 * energy(left).sqrt().atan2(energy(right).sqrt()).to_degrees() - 90.0
+}
+
 pub fn correlation(stereo: [F32]) -> F32 {
   (left, right) = ears(stereo)
   math.dot(left, right) / (energy(left) * energy(right)).sqrt()

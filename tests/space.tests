@@ -3,17 +3,11 @@
 import dirac { Allowance, Head, Options }
 import math { pi }
 import ./scenes {
-  Degrees, Pose, correlation, decibels, difference, ears, energy, mix, noise, open, place,
-  play_rest, tone, turn, wash,
+  Degrees, Pose, correlation, decibels, difference, ears, energy, heard_angle, mix, noise, open,
+  place, play_rest, tone, turn, wash,
 }
 
 const length = 8_000
-
-// How far to the left a listener would place a sound, in degrees, by the law of panning.
-fn heard_angle(stereo: [F32]) -> F32 {
-  (left, right) = ears(stereo)
-  2.0 * energy(left).sqrt().atan2(energy(right).sqrt()).to_degrees() - 90.0
-}
 
 test "a source stays where it was, and as loud, as the head turns" {
   azimuth = each(0.0, 37.0, -100.0, 160.0)
