@@ -2,7 +2,7 @@
 
 ## Open questions about the spec
 - **Does a seek back from the tail loop again?** We take no. A seek to the loop's end or beyond ends the looping for good, as a release does. To loop again, open the recording again.
-- **Is a beep a lone source if it follows a sound from elsewhere with no pause?** We take no. Low bands average the two directions, so the beep can flutter for about 0.1 seconds. Mending that would change the bytes of recordings with no loop.
+- **Is a beep a lone source if it follows a sound from elsewhere with no pause?** We take no. Low bands average the two directions, so the beep can flutter for about 0.2 seconds. Mending that would change the bytes of recordings with no loop.
 - **Does rule 9 cover a tone that a small allowance has no bits for?** We take no, as README.md's limits on steady tones stand. At 512, a tone above 15 kHz in wash isn't stored, and is played as noise.
 
 ## Rules that must always hold
@@ -36,3 +36,4 @@
 - A seek doesn't fade, and nor does the end of a recording.
 - A loop with no fade joins its samples as they are, so if its end doesn't lead into its start, that step is heard.
 - A looping player that seeks into the fade hears the fade from there. One that seeks to the start hears it as it follows the intro.
+- After a join, low directions follow on from the loop's end for 0.9 seconds, or 0.65 at the least allowance. From there on they're those of the first pass, in which about 1% of the intro's direction may be left.

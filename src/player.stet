@@ -61,6 +61,7 @@ pub spec fn position_after(region: Loop, played: Int) -> Int {
   }
 }
 
+// Playing up to the end moves the position by as much, and reaching the end goes round.
 proof fn plays_on(region: Loop, played: Int, more: Int) {
   spec reached = position_after(region, played) + more
 
@@ -129,7 +130,7 @@ pub fn Player.sample_rate(self) -> SampleRate { @header.sample_rate }
 pub fn Player.loop(self) -> Loop? { @header.loop }
 
 // Fills `out` with the next samples, left and right in turn, and returns how many pairs it played.
-// If the recording ends first, the rest of `out` is zeros.
+// If the recording ends first, the rest of `out` is zeros. While it loops, it never ends.
 //
 // A new angle fades in over the next whole frame of 1,024 pairs.
 pub fn Player.play(edit self, head: Head, edit out: [F32]) -> Size {
