@@ -1,6 +1,5 @@
 // Plays a recording in stereo.
 
-import hint
 import ./clues { Allowance }
 import ./container { Damaged, Header, SampleRate, has_silent_frame }
 import ./course { Course }
@@ -297,16 +296,14 @@ inline fn Player.render_through(edit self, cursor: Int, head: Head) {
   while @next_frame < cursor / frame_size + 2 { @render_next(head) }
 }
 
-// Splices the seam onto the recording's own frames.
-fn Player.rejoin(edit self, head: Head) {
+// Splices the seam onto the recording's own frames. As a `simd fn` it isn't inlined, so its
+// buffers take no stack from a player that doesn't loop.
+simd fn Player.rejoin(edit self, head: Head) {
   proved require @is_at_splice()
   claim is_playing(self, old @bytes, old @header) and @position == old @position
   claim @course is some(course)
     and old @course is some(before)
     and course == Course { ..before, lap: :rejoined }
-
-  // Inlined, this would take its 16 KB of stack even from a player that doesn't loop.
-  hint.no_inline()
 
   earlier = @look_ahead(head)
   @restart(@position, @course)
