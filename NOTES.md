@@ -1,23 +1,24 @@
 # Notes
 
 ## Open questions about the spec
-- **Does a seek back from the tail loop again?** We take no. A seek to the loop's end or beyond ends the looping for good, as a release does. To loop again, open the recording again.
-- **Is a beep a lone source if it follows a sound from elsewhere with no pause?** We take no. Low bands average the two directions, so the beep can flutter for about 0.2 seconds. Mending that would change the bytes of recordings with no loop.
-- **Does rule 9 cover a tone that a small allowance has no bits for?** We take no, as README.md's limits on steady tones stand. At 512, a tone above 15 kHz in wash isn't stored, and is played as noise.
+- **Is silence dithered in 16 bits?** We take no. The ticket for 16-bit buffers dithers every sample, but the spec says that silence decodes to exact zeros, and rule 3 outranks it. So a pair that `play` gives as two exact zeros stays zeros, and the hiss stops in a silence. An ear that's silent while the other has sound is dithered.
 
 ## Rules that must always hold
 1. Every frame fits its bit allowance.
 2. A more diffuse band never gets a finer direction than a sharper one in the same frame.
-3. Silence decodes to exact zeros, even across a loop's join.
+3. Silence decodes to exact zeros, in either kind of buffer, and even across a loop's join.
 4. A player that doesn't loop plays exactly the recording's length, whichever way the head turns.
 5. Playback uses a fixed amount of memory, however long a loop's fade is or it plays.
 6. A sound stays where it was in the world, and as loud as it was, while the head turns. README.md says how exactly, for each allowance.
 7. A damaged recording is refused, and no recording can crash the player. A saved loop that's impossible is damage, whatever the checksum says.
 8. Wash never pushes a tone that stands out in its band to one side, whichever way the head turns. README.md says which tones those are.
-9. A tone stays a tone. That holds for any lone source, however short, and for any steady tone with half of its band's power. Only other tones may flutter.
+9. A tone stays a tone. That holds for any lone source, however short, and for any steady tone with half of its band's power. Only other tones may flutter. README.md says which sources are lone, and what allowance a steady tone needs.
 10. Wash stays all around.
 11. A loop's join can't be heard, and never gains or loses a sample, whichever way the head turns.
 12. Played without looping, a recording gives exactly what it would have without its loop.
+13. A faint sound is neither lost nor distorted in 16 bits.
+14. A sound that's too loud never wraps around.
+15. The kind of buffer never changes where a player is, or how long it plays.
 
 ## Other rules
 - Stereo is panned by level, with no model of a head. So a source in front and its mirror image behind sound the same until the head turns.
@@ -32,7 +33,10 @@
 - The wash within about 60 Hz of a steady tone is heard where the tone is, from up to a second before the tone until a second after it.
 - Noise that repeats exactly, more than about twice a second, can count as many steady tones, and then loses its width.
 - The bands are fixed fractions of the sample rate, and are chosen for 44.1 and 48 kHz. Nothing is resampled.
-- Played samples aren't clipped, and can pass full scale.
+- Samples that are played as floats aren't clipped, and can pass full scale.
+- The dither doesn't repeat when a loop goes round. After a seek it depends only on the recording and the position, so seeking back plays the same hiss again.
+- The dither runs on through buffers of floats, so a 16-bit buffer holds the same whichever kind came before it.
+- Two recordings have unrelated dither, unless they have the same length and the same middle frame, such as a silent one.
 - A seek doesn't fade, and nor does the end of a recording.
 - A loop with no fade joins its samples as they are, so if its end doesn't lead into its start, that step is heard.
 - A looping player that seeks into the fade hears the fade from there. One that seeks to the start hears it as it follows the intro.
