@@ -1,8 +1,10 @@
 // Plays a recording in stereo.
 
+import crc
 import ./clues { Allowance }
 import ./container { Damaged, Header, SampleRate, has_silent_frame }
 import ./course { Course }
+import ./dither { Dither }
 import ./frame
 import ./loops { Loop }
 import ./mdct { frame_size }
@@ -29,6 +31,7 @@ pub type Player {
   steadiness: Steadiness = tones.no_tones,
   renderer: Renderer = Renderer(),
   rendered: Stereo = [0.0; 2 * frame_size],  // What the frame before next_frame gave.
+  dither: Dither,  // It counts every pair that's played, and so runs on when a loop goes round.
 } where position <= header.length
   claim @header.fits_in(@bytes.size)
   claim if @course is some(course) {
@@ -97,7 +100,8 @@ pub fn Player.open(take recording: List<u8>) -> Player fails Damaged {
   }
 
   header = container.check(recording)
-  Player { bytes: recording, header }
+  dither = dither_for(recording, header)
+  Player { bytes: recording, header, dither }
 }
 
 // Opens a recording to play its intro once, and then its loop forever.
@@ -121,7 +125,18 @@ pub fn Player.open_looping(take recording: List<u8>) -> Player fails Damaged | N
 
   header = container.check(recording)
   region = header.loop else fail NoLoop {}
-  Player { bytes: recording, header, course: Course { region } }
+  dither = dither_for(recording, header)
+  Player { bytes: recording, header, course: Course { region }, dither }
+}
+
+// The seed comes from the sound, so that two recordings played together don't share their hiss. The
+// checksum won't do, since a loop changes it.
+fn dither_for(recording: [u8], header: Header) -> Dither {
+  proved require header.fits_in(recording.size)
+
+  middle = header.frame_count() / 2
+  sound = recording[header.offset_of(middle)..header.offset_of(middle + 1)]
+  Dither(crc.crc32c(u32.wrap(header.length), sound))
 }
 
 pub fn Player.length(self) -> Size { @header.length }
@@ -209,7 +224,26 @@ pub fn Player.play(edit self, head: Head, edit out: [F32]) -> Size {
     }
   }
 
+  @dither.skip(count)
   out[2 * count..].fill(0.0)
+  count
+}
+
+// As `play`, but in dithered 16-bit samples, where full scale is 32,768. A sample that's too loud
+// stops at -32,768 or 32,767, and silence is still exact zeros.
+pub fn Player.play_i16(edit self, head: Head, edit out: [i16]) -> Size {
+  require out.size % 2 == 0
+
+  count = min(out.size / 2, @pairs_left() else out.size / 2)
+  var floats = [F32(0); 2 * 256], done: Size = 0
+  while done < count {
+    (piece, dither) = (min(floats.size / 2, count - done), @dither)
+    _ = @play(head, edit floats[..2 * piece])
+    dither.convert(floats[..2 * piece], edit out[2 * done..2 * (done + piece)])
+    done += piece
+  }
+
+  out[2 * count..].fill(0)
   count
 }
 
@@ -228,6 +262,7 @@ pub fn Player.seek(edit self, position: Size) {
   claim never panics
 
   @forget_tones()
+  @dither.seek(position)
   @restart(position, @course?.after_seek(position))
 }
 
