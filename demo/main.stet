@@ -35,18 +35,18 @@ fn garden() -> List<F32> {
 }
 
 // Plays 10 ms at a time, as an audio callback would.
-fn listen(take player: Player) -> List<F32> {
-  var heard = List<F32>(), buffer = [F32(0); 2 * 480]
+fn listen(take player: Player) -> List<i16> {
+  var heard = List<i16>(), buffer = [i16(0); 2 * 480]
   while player.position < player.length() {
     head = Head { yaw: tau * F64(player.position) / F64(player.length()) }
-    count = player.play(head, edit buffer)
+    count = player.play_i16(head, edit buffer)
     heard.extend(buffer[..2 * count])
   }
 
   heard
 }
 
-fn stereo_wav(samples: [F32]) -> List<u8> {
+fn stereo_wav(samples: [i16]) -> List<u8> {
   var wav = copy "RIFF".bytes
   wav.put_le32(u32(36 + 2 * samples.size))
   wav.extend("WAVEfmt ")
@@ -59,9 +59,7 @@ fn stereo_wav(samples: [F32]) -> List<u8> {
   wav.put_le16(16)               // Bits in a sample
   wav.extend("data")
   wav.put_le32(u32(2 * samples.size))
-  for sample in samples {
-    wav.put_le16(u16.wrap((sample * 32_768.0).round().to_int_clamped(-32_768, 32_767)))
-  }
+  for sample in samples { wav.put_le16(u16.wrap(sample)) }
 
   wav
 }
