@@ -9,7 +9,7 @@ import ./src/container { Header }
 import ./src/encoder { header_of, is_silent_during, samples_of }
 import ./src/frame { Frame }
 import ./src/loop_encoder { plain_header_of, wanted_by }
-import ./src/player { is_looping, is_playing }
+import ./src/player { is_looping, is_playing, rounds_left }
 import ./src/pulses { Spectrum }
 
 // The player opens every recording that the encoder writes, whatever pieces it was given.
@@ -84,18 +84,47 @@ pub fn patch_and_read(
   patched
 }
 
+// The kind of buffer never changes how many pairs a player plays, where it then is, or how many
+// more times it goes round.
+pub fn play_both_kinds(
+  take one: Player,
+  head: Head,
+  edit floats: [F32],
+  edit whole: [i16],
+) -> ProofOnly<Bool> {
+  require floats.size == whole.size, whole.size % 2 == 0
+  claim result
+
+  var other = copy one
+  (count, other_count) = (one.play(head, edit floats), other.play_i16(head, edit whole))
+  proof_only(
+    count == other_count
+      and one.position == other.position
+      and one.length() == other.length()
+      and rounds_left(one) == rounds_left(other)
+  )
+}
+
 // Something that a caller did with a player, before the call that a claim is about.
-pub type Step = play(Head, Size) | seek(Size)
+pub type Step = play(Head, Size) | play_i16(Head, Size) | seek(Size)
 
 // A gap in the pressure plays as exact zeros, apart from under 2,048 samples at each end. That
-// holds however the samples were pushed, and whatever the player did before. It returns where it
-// played.
-pub fn play_gap(take filled: Encoder, steps: [Step], head: Head, edit out: [F32]) -> Size {
+// holds however the samples were pushed, and whatever the player did before, in either kind of
+// buffer. It returns where it played.
+pub fn play_gap(
+  take filled: Encoder,
+  steps: [Step],
+  head: Head,
+  edit out: [F32],
+  edit whole: [i16],
+) -> Size {
   spec samples = samples_of(old filled)
 
-  require out.size % 2 == 0
+  require out.size % 2 == 0, whole.size == out.size
   claim succeeds and every i in 0..out.size {
-    if is_silent_during(samples, result + i / 2 - 2_047, result + i / 2 + 2_048) { out[i] == 0.0 }
+    if is_silent_during(samples, result + i / 2 - 2_047, result + i / 2 + 2_048) {
+      out[i] == 0.0 and whole[i] == 0
+    }
   }
 
   spec header = header_of(filled)
@@ -108,11 +137,17 @@ pub fn play_gap(take filled: Encoder, steps: [Step], head: Head, edit out: [F32]
         var ignored = List.filled(2 * pairs, F32(0))
         _ = listener.play(earlier_head, edit ignored)
       }
+      :play_i16(earlier_head, pairs) => {
+        var ignored = List.filled(2 * pairs, i16(0))
+        _ = listener.play_i16(earlier_head, edit ignored)
+      }
       :seek(position) => if position <= listener.length() { listener.seek(position) }
     }
   }
 
   start = listener.position
+  var twin = copy listener
+  _ = twin.play_i16(head, edit whole)
   count = listener.play(head, edit out)
   prove every i in 0..2 * count {
     if is_silent_during(samples, start + i / 2 - 2_047, start + i / 2 + 2_048) {

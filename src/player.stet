@@ -3,7 +3,7 @@
 import crc
 import ./clues { Allowance }
 import ./container { Damaged, Header, SampleRate, has_silent_frame }
-import ./course { Course }
+import ./course { Course, Rounds }
 import ./dither { Dither }
 import ./frame
 import ./loops { Loop }
@@ -63,6 +63,26 @@ pub spec fn position_after(region: Loop, played: Int) -> Int {
   }
 }
 
+// How many more times a player will go round.
+pub spec fn rounds_left(player: Player) -> Rounds { player.course?.rounds else :no_more }
+
+// Whether a player is this many pairs on from where it was, with as many rounds left as that
+// leaves.
+spec fn has_moved(before: Player, after: Player, pairs: Int) -> Bool {
+  reached = before.position + pairs
+  if before.course is some(course)
+      and course.rounds is not :no_more
+      and reached >= course.region.end {
+    if course.rounds is :once {
+      after.position == reached - course.region.length() and rounds_left(after) is :no_more
+    } else {
+      after.position == position_after(course.region, reached) and rounds_left(after) is :forever
+    }
+  } else {
+    after.position == reached and rounds_left(after) == rounds_left(before)
+  }
+}
+
 // Playing up to the end moves the position by as much, and reaching the end goes round.
 proof fn plays_on(region: Loop, played: Int, more: Int) {
   spec reached = position_after(region, played) + more
@@ -70,6 +90,14 @@ proof fn plays_on(region: Loop, played: Int, more: Int) {
   claim if played >= 0 and more >= 0 and reached <= region.end {
     position_after(region, played + more)
       == if reached == region.end { region.start } else { reached }
+  }
+}
+
+// Playing in two pieces ends where playing in one does.
+proof fn adds_up(region: Loop, played: Int, more: Int) {
+  claim if played >= 0 and more >= 0 {
+    position_after(region, position_after(region, played) + more)
+      == position_after(region, played + more)
   }
 }
 
@@ -169,6 +197,7 @@ pub fn Player.play(edit self, head: Head, edit out: [F32]) -> Size {
       and @position == position_after(region, old @position + result)
   }
 
+  claim has_moved(old self, self, result)
   claim is_playing(self, old @bytes, old @header) and @length() == old @length()
 
   claim every i in 2 * result..out.size { out[i] == 0.0 }
@@ -187,6 +216,7 @@ pub fn Player.play(edit self, head: Head, edit out: [F32]) -> Size {
   var done: Size = 0
   while done < count {
     invariant is_playing(self, old @bytes, old @header) and done <= count
+    invariant has_moved(old self, self, done)
     invariant if is_straight(old self) { is_straight(self) and @position == old @position + done }
     invariant if (old self).pairs_left() is some(left) {
       @pairs_left() is some(rest) and rest == left - done
@@ -233,11 +263,37 @@ pub fn Player.play(edit self, head: Head, edit out: [F32]) -> Size {
 // stops at -32,768 or 32,767, and silence is still exact zeros.
 pub fn Player.play_i16(edit self, head: Head, edit out: [i16]) -> Size {
   require out.size % 2 == 0
+  claim result == min(out.size / 2, (old self).pairs_left() else out.size / 2)
+  claim has_moved(old self, self, result)
+  claim is_playing(self, old @bytes, old @header)
+  claim if is_straight(old self) { is_straight(self) }
+
+  claim every i in 2 * result..out.size { out[i] == 0 }
+  claim every i in 0..out.size {
+    if is_straight(old self) and is_silent_at(@bytes, @header.allowance, old @position + i / 2) {
+      out[i] == 0
+    }
+  }
+
+  claim never allocates
+  claim never frees
+  claim never panics
+  claim terminates
 
   count = min(out.size / 2, @pairs_left() else out.size / 2)
   var floats = [F32(0); 2 * 256], done: Size = 0
   while done < count {
+    invariant is_playing(self, old @bytes, old @header) and done <= count
+    invariant has_moved(old self, self, done)
+    invariant if is_straight(old self) { is_straight(self) }
+    invariant every i in 0..2 * done {
+      if is_straight(old self) and is_silent_at(@bytes, @header.allowance, old @position + i / 2) {
+        out[i] == 0
+      }
+    }
+
     (piece, dither) = (min(floats.size / 2, count - done), @dither)
+    proof if @loop() is some(region) { adds_up(region, old @position + done, piece) }
     _ = @play(head, edit floats[..2 * piece])
     dither.convert(floats[..2 * piece], edit out[2 * done..2 * (done + piece)])
     done += piece
