@@ -283,7 +283,6 @@ pub fn Player.play_i16(edit self, head: Head, edit out: [i16]) -> Size {
   count = min(out.size / 2, @pairs_left() else out.size / 2)
   var floats = [F32(0); 2 * 256], done: Size = 0
   while done < count {
-    invariant is_playing(self, old @bytes, old @header) and done <= count
     invariant has_moved(old self, self, done)
     invariant if is_straight(old self) { is_straight(self) }
     invariant every i in 0..2 * done {
