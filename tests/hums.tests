@@ -8,8 +8,8 @@ import /src/container
 import /src/frame
 import /src/mdct
 import ./scenes {
-  Degrees, Pose, correlation, decibels, difference, ears, energy, mix, open, open_looping, place,
-  play, play_rest, turn,
+  Degrees, Pose, correlation, decibels, difference, ears, energy, mirror, mix, open, open_looping,
+  place, play, play_rest, turn,
 }
 
 const length = 4 * 48_000
@@ -219,9 +219,7 @@ test "a tone and its mirror image are equally far out, and no farther than they 
   set_time_limit(120s)
   hertz = F64(whole_hertz)
   samples = mix(place(sine(hertz, peak_for_share(hertz, share)), F64(azimuth)), rumble(seed))
-  mirrored = List.filled_by(samples.size, i => if i % 4 == 1 { -samples[i] } else { samples[i] })
-
-  heard_at = [samples, mirrored].map(scene => {
+  heard_at = [samples, mirror(samples)].map(scene => {
     player = open(turn(scene, pose.head()), Options { allowance })
     hum_in(play_rest(player, pose.head()), hertz).degrees_left()
   })

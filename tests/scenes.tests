@@ -41,6 +41,11 @@ pub fn normal_wash(length: Size, deviation: F64 = 0.1, seed: Int = 1) -> List<F3
 
 pub fn mix(a: [F32], b: [F32]) -> List<F32> { List.filled_by(a.size, i => a[i] + b[i]) }
 
+// Swaps a scene's left and right.
+pub fn mirror(samples: [F32]) -> List<F32> {
+  List.filled_by(samples.size, i => if i % 4 == 1 { -samples[i] } else { samples[i] })
+}
+
 pub type Degrees = Int where -180 <= it <= 180
 pub data Pose { yaw: Degrees, pitch: Degrees, roll: Degrees }
 

@@ -1,10 +1,10 @@
 // Where sounds are heard, all the way from the encoder to the ears.
 
 import dirac { Allowance, Head, Options }
-import math { pi }
+import math { pi, tau }
 import ./scenes {
-  Degrees, Pose, correlation, decibels, difference, ears, energy, heard_angle, mix, noise, open,
-  place, play_rest, tone, turn, wash,
+  Degrees, Pose, correlation, decibels, difference, ears, energy, heard_angle, mirror, mix, noise,
+  open, place, play_rest, tone, turn, wash,
 }
 
 const length = 8_000
@@ -129,6 +129,42 @@ test "a moving source is heard where it is, or a little behind that" (
 
   heard = F64(heard_angle(play_rest(open(scene))[2 * 46_000..2 * 50_000]))
   expect -F64(speed) * most_lag(hertz) - 3.0 < heard < 3.0
+}
+
+// A tone that passes 10 m in front from right to left, at some meters a second, with its Doppler
+// shift. It's straight ahead at time 0, which is the middle of the scene.
+fn passing(hertz: F64, speed: F64, seconds: Size) -> List<F32> {
+  var scene = List<F32>()
+  for i in 0..48_000 * seconds {
+    time = F64(i) / 48_000.0 - F64(seconds) / 2.0
+    distance = (speed * time).hypot(10.0)
+    sample = 5.0 / distance * (tau * hertz * (time - distance / 343.0)).sin()
+    for gain in [1.0, speed * time / distance, 0.0, 10.0 / distance] {
+      scene.push(F32(gain * sample))
+    }
+  }
+
+  scene
+}
+
+// Over the 50 ms around some milliseconds after the middle.
+fn angle_around(stereo: [F32], ms: Int) -> F32 {
+  heard_angle(stereo[stereo.size / 2 + 96 * (ms - 25)..][..96 * 50])
+}
+
+test "a passing car lags as little going left as going right" {
+  scene = passing(each(250.0, 320.0), 14.0, 6)
+  (going_left, going_right) = (play_rest(open(scene)), play_rest(open(mirror(scene))))
+  for (ms, least, most) in [
+    (0, -21.0, 5.0),
+    (200, -5.0, 21.0),
+    (400, 11.0, 34.0),
+    (600, 24.0, 45.0),
+  ] {
+    heard = angle_around(going_left, ms)
+    expect least <= F64(heard) <= most
+    expect angle_around(going_right, ms).is_near(-heard, 5.0)
+  }
 }
 
 test "a source overhead is at the left ear when the head tilts right" {
