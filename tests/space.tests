@@ -167,6 +167,29 @@ test "a passing car lags as little going left as going right" {
   }
 }
 
+type Semitones = Int where 0 <= it < 104  // Above 40 Hz, so that each octave is drawn as often.
+type MetersPerSecond = Int where 1 <= it <= 30
+
+test "a passing source keeps up with its place, and its mirror image is heard as that" (
+  pitch: Semitones,
+  speed: MetersPerSecond,
+) {
+  set_time_limit(120s)
+  hertz = 40.0 * (F64(pitch) / 12.0).exp2()
+  scene = passing(hertz, F64(speed), 2)
+  (going_left, going_right) = (play_rest(open(scene)), play_rest(open(mirror(scene))))
+
+  // Its pitch is lowest as it leaves.
+  lag = most_lag((hertz * (1.0 - F64(speed) / 343.0)).to_int_clamped(20, 20_000))
+  for ms in -500..=900 by 50 {
+    heard = angle_around(going_left, ms)
+    time = F64(ms) / 1_000.0
+    expect F64(heard) > (F64(speed) * (time - lag)).atan2(10.0).to_degrees() - 5.0
+    expect F64(heard) < (F64(speed) * time).atan2(10.0).to_degrees() + 5.0
+    expect angle_around(going_right, ms).is_near(-heard, 1.0)
+  }
+}
+
 test "a source overhead is at the left ear when the head tilts right" {
   player = open(place(noise(length), 0.0, 90.0))
   expect heard_angle(play_rest(player)).is_near(0.0, 0.1)
