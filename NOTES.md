@@ -19,6 +19,7 @@
 13. A faint sound is neither lost nor distorted in 16 bits.
 14. A sound that's too loud never wraps around.
 15. The kind of buffer never changes where a player is, or how long it plays.
+16. A sound is heard on its own side, and a mirrored scene is heard as the mirror image, within README.md's limits.
 
 ## Other rules
 - Stereo is panned by level, with no model of a head. So a source in front and its mirror image behind sound the same until the head turns.

@@ -4,8 +4,8 @@
 // One source has as much intensity as energy, while sounds from all around cancel each other's. So
 // the diffuseness is the share of the energy that has no intensity to show for it.
 
-import ./bands { band_count }
-import ./directions { Vector }
+import ./bands { Band, band_count }
+import ./directions { Vector, nowhere }
 import ./mdct { Block, Row }
 
 // The diffuseness is 0 for a single source, and 1 for sound that comes equally from everywhere.
@@ -16,20 +16,34 @@ pub type Estimates = [Estimate; band_count]
 // frames.
 const bins_per_estimate = 64
 
-// Sums over a band's bins: of each channel times the pressure, and of the squares of all four.
+// Sums over some bins: of each channel times the pressure, and of the squares of all four.
 data Sums { products: Row = mdct.silent_row, energy: F32 = 0.0 }
 
-pub type Analyzer { sums: [Sums; band_count] }
+// Running sums over a band's frames.
+data History {
+  sums: Sums = Sums {},
+  lengths: F32 = 0.0,  // Of each frame's own intensity.
+  is_moving: Bool = false,
+}
 
-pub fn Analyzer.new() -> Analyzer { Analyzer { sums: [Sums {}; band_count] } }
+pub type Analyzer { histories: [History; band_count] = [History {}; band_count] }
+
+pub fn Analyzer.new() -> Analyzer { Analyzer {} }
 
 // Takes the next frame's spectrum, in AmbiX's order: pressure, left, up and front.
 pub simd fn Analyzer.estimate(edit self, spectrum: Block) -> Estimates {
-  var estimates = [estimate_of(Sums {}); band_count]
+  var estimates = [Estimate { intensity: nowhere, diffuseness: 1.0 }; band_count]
   for band in 0..band_count {
+    edit history = @histories[band]
     (start, end) = bands.bins(band)
-    @sums[band] = add_past(sum_bins(spectrum[start..end]), @sums[band], end - start)
-    estimates[band] = estimate_of(@sums[band])
+    now = sum_bins(spectrum[start..end])
+
+    // A source that fades as it moves away would lag too far behind its louder past.
+    most_times: F32 = if history.is_moving { 1.2 } else { 2.0 }
+    weight = weight_of_past(now.energy, history.sums.energy, decay_of(band), most_times)
+    history.sums = now.plus(history.sums, weight)
+    history.lengths = now.intensity().length() + weight * history.lengths
+    estimates[band] = history.estimate()
   }
 
   estimates
@@ -45,22 +59,43 @@ inline fn sum_bins(rows: [Row]) -> Sums {
   Sums { products, energy: (squares[0] + squares[1] + squares[2] + squares[3]) / 2.0 }
 }
 
-inline fn add_past(now: Sums, past: Sums, bin_count: Int) -> Sums {
-  if bin_count >= bins_per_estimate { return now }
-  decay = F32(bins_per_estimate - bin_count) / F32(bins_per_estimate + bin_count)
-
-  // The past counts for at most twice what it would in a steady sound. Otherwise a bang would lend
-  // its direction to the quiet that follows it, for seconds.
-  most_energy = 2.0 * now.energy * decay / (1.0 - decay)
-  weight = if past.energy * decay > most_energy { most_energy / past.energy } else { decay }
-
+inline fn Sums.plus(self, other: Sums, weight: F32 = 1.0) -> Sums {
   var products = mdct.silent_row
-  for k in 0..4 { products[k] = now.products[k] + weight * past.products[k] }
-  Sums { products, energy: now.energy + weight * past.energy }
+  for k in 0..4 { products[k] = @products[k] + weight * other.products[k] }
+  Sums { products, energy: @energy + weight * other.energy }
 }
 
-inline fn estimate_of(sums: Sums) -> Estimate {
-  intensity = Vector { front: sums.products[3], left: sums.products[1], up: sums.products[2] }
-  directness = if sums.energy > 0.0 { intensity.dot(intensity).sqrt() / sums.energy } else { 0.0 }
-  Estimate { intensity, diffuseness: 1.0 - directness }
+inline fn Sums.intensity(self) -> Vector {
+  Vector { front: @products[3], left: @products[1], up: @products[2] }
+}
+
+// In a running sum, the past counts for at most some times what it would in a steady sound.
+// Otherwise a bang would lend its direction to the quiet that follows it, for seconds.
+inline fn weight_of_past(energy: F32, past_energy: F32, decay: F32, most_times: F32) -> F32 {
+  most_energy = most_times * energy * decay / (1.0 - decay)
+  if past_energy * decay > most_energy { most_energy / past_energy } else { decay }
+}
+
+inline fn decay_of(band: Band) -> F32 {
+  (start, end) = bands.bins(band)
+  F32(max(bins_per_estimate - (end - start), 0)) / F32(bins_per_estimate + end - start)
+}
+
+// Averaging makes a source that turns by about 300 degrees a second seem this diffuse.
+const most_smear: F32 = 0.33
+
+inline fn History.estimate(edit self) -> Estimate {
+  (intensity, energy) = (@sums.intensity(), @sums.energy)
+  if energy == 0.0 { return Estimate { intensity, diffuseness: 1.0 } }
+
+  overall = 1.0 - intensity.length() / energy
+
+  // Wash cancels within each frame, by well over a quarter of what it does overall. A source that
+  // moves only cancels from one frame to another, and mustn't be played as wash.
+  within_frames = 1.0 - @lengths / energy
+  @is_moving = 4.0 * within_frames < overall < most_smear
+  Estimate {
+    intensity,
+    diffuseness: max(if @is_moving { 4.0 * within_frames } else { overall }, 0.0),
+  }
 }

@@ -13,7 +13,9 @@ pub inline fn Vector.dot(self, other: Vector) -> F32 {
   @front * other.front + @left * other.left + @up * other.up
 }
 
-const nowhere = Vector { front: 0.0, left: 0.0, up: 0.0 }
+pub inline fn Vector.length(self) -> F32 { @dot(self).sqrt() }
+
+pub const nowhere = Vector { front: 0.0, left: 0.0, up: 0.0 }
 
 // A higher precision is a finer grid. Precision 0 stores no direction at all.
 pub type Precision = Int where 0 <= it <= max_precision
