@@ -3,7 +3,7 @@
 import dirac { Allowance, Options }
 import math { pi, tau }
 import random
-import ./scenes { Pose, correlation, decibels, ears, open, play_rest }
+import ./scenes { Pose, correlation, decibels, ears, mirror, mix, open, place, play_rest }
 
 const length = 8 * 48_000
 
@@ -60,4 +60,29 @@ test "wash of any pitch surrounds the head, and keeps its loudness" (
   expect decibels(left, right).is_near(0.0, 2.0)
   expect correlation(stereo).abs() < 0.5
   expect decibels(stereo, List.filled_by(length, i => samples[4 * i])).is_near(0.0, 1.0)
+}
+
+// A boom with some of its power from one place, and the rest from all around.
+fn partly_direct(hertz: F64, width: F64, percent: Int, azimuth: F64, seed: Int = 1) -> List<F32> {
+  (direct, around) = ((F32(percent) / 100.0).sqrt(), (F32(100 - percent) / 100.0).sqrt())
+  other = boom(hertz, width, seed + 1)
+  source = List.filled_by(length, i => direct * other[4 * i])
+  mix(place(source, azimuth), boom(hertz, width, seed).map(sample => around * sample))
+}
+
+fn left_over_right(samples: [F32]) -> F32 {
+  (left, right) = ears(play_rest(open(samples)))
+  decibels(left, right)
+}
+
+test "a boom that's partly from straight ahead reaches both ears equally" {
+  (hertz, width) = each((75.0, 25.0), (125.0, 25.0), (250.0, 25.0), (1_000.0, 30.0))
+  samples = partly_direct(hertz, width, each(30, 50, 60, 80, 90), 0.0)
+  expect left_over_right(samples).is_near(0.0, 2.0)
+}
+
+test "a boom that's partly from one side is louder on that side" {
+  samples = partly_direct(75.0, 25.0, 60, -30.0)
+  expect left_over_right(samples).is_near(-2.7, 2.0)
+  expect left_over_right(mirror(samples)).is_near(2.7, 2.0)
 }
