@@ -3,7 +3,7 @@
 import dirac { Allowance, Options }
 import math { pi, tau }
 import random
-import ./scenes { Pose, correlation, decibels, ears, mirror, mix, open, place, play_rest }
+import ./scenes { Pose, correlation, decibels, ears, mirror, mix, open, place, play_rest, turn }
 
 const length = 8 * 48_000
 
@@ -85,4 +85,30 @@ test "a boom that's partly from one side is louder on that side" {
   samples = partly_direct(75.0, 25.0, 60, -30.0)
   expect left_over_right(samples).is_near(-2.7, 2.0)
   expect left_over_right(mirror(samples)).is_near(2.7, 2.0)
+}
+
+type Percent = Int where 0 <= it <= 100
+type Aside = Int where -45 <= it <= 45
+
+// The direct share should be panned, and the rest split evenly.
+test "wash favors neither ear and stays wide, whatever share of it is direct" (
+  pitch: Semitones,
+  percent: Percent,
+  azimuth: Aside,
+  pose: Pose,
+  seed: u16,
+) {
+  set_time_limit(120s)
+  hertz = 20.0 * (F64(pitch) / 12.0).exp2()
+  samples = partly_direct(hertz, least_width(hertz), percent, F64(azimuth), seed)
+  stereo = play_rest(open(turn(samples, pose.head())), pose.head())
+
+  (left, right) = ears(stereo)
+  leftness = F32(percent) / 100.0 * F32(azimuth).to_radians().sin()
+  expect decibels(left, right).is_near(10.0 * ((1.0 + leftness) / (1.0 - leftness)).log10(), 2.0)
+
+  // Leaving out the wash would balance the ears too. The direct share is the right correlation.
+  if hertz >= 60.0 {
+    expect correlation(stereo) < 0.45 + 0.6 * F32(percent) / 100.0
+  }
 }
