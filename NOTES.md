@@ -13,7 +13,7 @@
 7. A damaged recording is refused, and no recording can crash the player. A saved loop that's impossible is damage, whatever the checksum says.
 8. Wash never pushes a tone that stands out in its band to one side, whichever way the head turns. README.md says which tones those are.
 9. A tone stays a tone. That holds for any lone source, however short, and for any steady tone with half of its band's power. Only other tones may flutter. README.md says which sources are lone, and what allowance a steady tone needs.
-10. Wash stays all around.
+10. Wash stays all around, and favors neither ear, whatever share of the sound is direct.
 11. A loop's join can't be heard, and never gains or loses a sample, whichever way the head turns.
 12. Played without looping, a recording gives exactly what it would have without its loop.
 13. A faint sound is neither lost nor distorted in 16 bits.
@@ -28,6 +28,7 @@
 - An allowance is rounded down to whole bytes, and every frame is padded to that size, even a silent one.
 - Directions take at most a quarter of a frame. If they'd need more, all of them get coarser together. The most diffuse bands store no direction.
 - What there are no bits for is played as noise of about the right level, starting with the highest bands.
+- Below 6 kHz, a sound that's mostly direct has its width as a difference of phase between the ears, which sways about once a second. It's a little narrower than the input, and has no width below 23 Hz.
 - A click that has no direction can have a faint echo up to 21 ms before it, even at the largest allowance.
 - A new head angle fades in over the next whole frame, so a turn is complete within 2,048 samples.
 - A band has one direction, so two sounds that share a band are heard as one wider sound.

@@ -1,7 +1,7 @@
 // Turns frames into stereo, one after another.
 
 import math
-import ./bands
+import ./bands { Band }
 import ./clues { Clue }
 import ./decorrelator { Decorrelator }
 import ./directions { Vector }
@@ -46,12 +46,22 @@ pub simd fn Renderer.render(
     return
   }
 
-  // The block's channels are the left ear, the right ear, the wash and a spare.
+  // The block's channels are the left ear, the right ear, and the wash that's to be scrambled or
+  // turned.
   var block = mdct.silent_block
   for band, clue in frame.clues {
     var gains = stereo.gains(clue.direction, clue.diffuseness(), left_ear)
-    gains.wash *= wash_sign(clue, index)
     (start, end) = bands.bins(band)
+    if is_turned(band, clue) {
+      for bin in start..end {
+        swayed = gains.for_steadiness(steadiness[bin]).swayed(sway(bin, index))
+        block[bin] = pan_turned(frame.spectrum[bin], swayed)
+      }
+
+      continue
+    }
+
+    gains.wash *= wash_sign(clue, index)
     for bin in start..end { block[bin] = pan(frame.spectrum[bin], gains) }
 
     // Few bands have a tone, and the loop above is much faster without this test in it.
@@ -59,6 +69,12 @@ pub simd fn Renderer.render(
     for bin in start..end {
       block[bin] = pan(frame.spectrum[bin], gains.for_steadiness(steadiness[bin]))
     }
+  }
+
+  // Reversing a spectrum, and then negating every other sample, turns each cosine into a sine.
+  for bin in 0..frame_size / 2 {
+    mirror = frame_size - 1 - bin
+    (block[bin][3], block[mirror][3]) = (block[mirror][3], block[bin][3])
   }
 
   mdct.inverse(edit block, edit @overlap)
@@ -75,8 +91,9 @@ pub simd fn Renderer.render(
 
   @was_silent = is_silent
   for i in 0..frame_size {
-    out[2 * i] = block[i][0] + wash[i]
-    out[2 * i + 1] = block[i][1] - wash[i]
+    side = wash[i] + if i % 2 == 0 { block[i][3] } else { -block[i][3] }
+    out[2 * i] = block[i][0] + side
+    out[2 * i + 1] = block[i][1] - side
   }
 }
 
@@ -87,8 +104,41 @@ inline fn wash_sign(clue: Clue, index: Size) -> F32 {
   if clue.diffuseness() > 0.5 and index % 2 == 1 { -1.0 } else { 1.0 }
 }
 
+// From this bin up, 3% of a pitch is wide enough for the decorrelator's phases to even out.
+const first_wide_bin = 256
+
+// Wash that's neither reversed nor that wide has its phase turned by a right angle instead. It then
+// adds just its own power to each ear, at any frequency, and needs no evening out.
+inline fn is_turned(band: Band, clue: Clue) -> Bool {
+  0.0 < clue.diffuseness() <= 0.5 and bands.bins(band).0 < first_wide_bin
+}
+
+// Turned wash puts one ear's phase ahead, which would be heard as a side. So it sways between the
+// ears, both up the spectrum and over time, too gently to make a tone flutter. The lowest bin is
+// too near to 0 Hz to be turned.
+inline fn sway(bin: Size, index: Size) -> F32 {
+  if bin == 0 { 0.0 } else { sways[(bin + index) % sway_period] }
+}
+
+const sway_period = 32
+const sways = sine_wave()
+
+// A peak of √2 would be as wide as scrambled wash, but would blur a wandering tone by over 1 dB.
+fn sine_wave() -> [F32; sway_period] {
+  var wave = [F32(0); sway_period]
+  for i in 0..sway_period {
+    wave[i] = F32(1.25 * (math.tau * F64(i) / F64(sway_period)).sin())
+  }
+
+  wave
+}
+
 inline fn pan(value: F32, gains: Gains) -> Row {
   var row: Row = [gains.left, gains.right, gains.wash, 0.0]
   for k in 0..4 { row[k] *= value }
   row
+}
+
+inline fn pan_turned(value: F32, gains: Gains) -> Row {
+  [gains.left * value, gains.right * value, 0.0, gains.wash * value]
 }

@@ -51,3 +51,14 @@ pub inline fn Gains.for_steadiness(self, steadiness: F32) -> Gains {
     wash: @wash * (1.0 - steadiness).sqrt(),
   }
 }
+
+// Multiplies the wash by a factor, as far as it can while each ear keeps its power.
+pub inline fn Gains.swayed(self, factor: F32) -> Gains {
+  (left_power, right_power) = (@left * @left + @wash * @wash, @right * @right + @wash * @wash)
+  power = min(factor * factor * @wash * @wash, min(left_power, right_power))
+  Gains {
+    left: (left_power - power).sqrt(),
+    right: (right_power - power).sqrt(),
+    wash: if factor < 0.0 { -power.sqrt() } else { power.sqrt() },
+  }
+}

@@ -53,6 +53,19 @@ test "a steady tone has no wash, and each ear keeps its power" (
   expect right.hypot(wash).is_near(usual.right.hypot(usual.wash), 1e-6)
 }
 
+test "swaying the wash leaves each ear's power as it was" (
+  head: Head,
+  percent: Percent,
+  sway: Percent,
+) {
+  usual = gains(ahead, F32(percent) / 100.0, left_ear(head))
+  expect usual.swayed(-1.0).wash.is_near(-usual.wash, 1e-6)
+
+  Gains { left, right, wash } = usual.swayed(F32(sway - 50) / 25.0)
+  expect left.hypot(wash).is_near(usual.left.hypot(usual.wash), 1e-6)
+  expect right.hypot(wash).is_near(usual.right.hypot(usual.wash), 1e-6)
+}
+
 test "a lone source has the same gains whether or not it's a tone" (head: Head) {
   usual = gains(ahead, 0.0, left_ear(head))
   expect usual.for_steadiness(1.0) == usual
