@@ -8,8 +8,8 @@ import /src/container
 import /src/frame
 import /src/mdct
 import ./scenes {
-  Degrees, Pose, correlation, decibels, difference, ears, energy, mirror, mix, open, open_looping,
-  place, play, play_rest, turn,
+  Degrees, Hum, Pose, correlation, decibels, difference, ears, energy, gain_in_decibels, hum_along,
+  hum_in, mirror, mix, open, open_looping, place, play, play_rest, turn,
 }
 
 const length = 4 * 48_000
@@ -38,39 +38,6 @@ fn sine(hertz: F64, peak: F64 = amplitude) -> List<F32> {
 fn hum_over_rumble(hertz: F64, azimuth: F64) -> List<F32> {
   mix(place(sine(hertz), azimuth), rumble())
 }
-
-// The strength of one frequency in each ear, and the degrees of phase between them.
-data Hum { left: F64, right: F64, phase: F64 }
-
-fn hum_in(stereo: [F32], hertz: F64) -> Hum {
-  hum_along(stereo, i => tau * hertz * F64(i) / 48_000.0)
-}
-
-// The same, for a tone whose phase at each moment is given.
-fn hum_along(stereo: [F32], phase_at: fn(Int) -> F64) -> Hum {
-  pairs = stereo.size / 2
-  var real = [0.0; 2], imaginary = [0.0; 2]
-  for i in 0..pairs {
-    angle = phase_at(i)
-    (cosine, sine_part) = (angle.cos(), angle.sin())
-    for ear in 0..2 {
-      real[ear] += F64(stereo[2 * i + ear]) * cosine * 2.0 / F64(pairs)
-      imaginary[ear] += F64(stereo[2 * i + ear]) * sine_part * 2.0 / F64(pairs)
-    }
-  }
-
-  in_step = real[0] * real[1] + imaginary[0] * imaginary[1]
-  Hum {
-    left: real[0].hypot(imaginary[0]),
-    right: real[1].hypot(imaginary[1]),
-    phase: (imaginary[0] * real[1] - real[0] * imaginary[1]).atan2(in_step).to_degrees(),
-  }
-}
-
-fn Hum.degrees_left(self) -> F64 { 2.0 * @left.atan2(@right).to_degrees() - 90.0 }
-fn Hum.strength(self) -> F64 { @left.hypot(@right) }
-
-fn gain_in_decibels(strength: F64, other: F64) -> F64 { 20.0 * (strength / other).log10() }
 
 fn expect_centered(hum: Hum) {
   expect gain_in_decibels(hum.left, hum.right).is_near(0.0, 1.0)

@@ -20,6 +20,10 @@ pub fn tone(length: Size, hertz: F64) -> List<F32> {
   List.filled_by(length, i => F32(0.5 * (tau * hertz * F64(i) / 48_000.0).sin()))
 }
 
+pub fn sine(length: Size, hertz: F64, peak: F64, phase: F64 = 0.0) -> List<F32> {
+  List.filled_by(length, i => F32(peak * (phase + tau * hertz * F64(i) / 48_000.0).sin()))
+}
+
 // Noise that comes equally from everywhere.
 pub fn wash(length: Size) -> List<F32> {
   samples = noise(4 * length, seed: 2)
@@ -149,3 +153,36 @@ pub fn correlation(stereo: [F32]) -> F32 {
 }
 
 pub fn difference(a: [F32], b: [F32]) -> List<F32> { List.filled_by(a.size, i => a[i] - b[i]) }
+
+// The strength of one frequency in each ear, and the degrees of phase between them.
+pub data Hum { left: F64, right: F64, phase: F64 }
+
+pub fn hum_in(stereo: [F32], hertz: F64) -> Hum {
+  hum_along(stereo, i => tau * hertz * F64(i) / 48_000.0)
+}
+
+// The same, for a tone whose phase at each moment is given.
+pub fn hum_along(stereo: [F32], phase_at: fn(Int) -> F64) -> Hum {
+  pairs = stereo.size / 2
+  var real = [0.0; 2], imaginary = [0.0; 2]
+  for i in 0..pairs {
+    angle = phase_at(i)
+    (cosine, sine_part) = (angle.cos(), angle.sin())
+    for ear in 0..2 {
+      real[ear] += F64(stereo[2 * i + ear]) * cosine * 2.0 / F64(pairs)
+      imaginary[ear] += F64(stereo[2 * i + ear]) * sine_part * 2.0 / F64(pairs)
+    }
+  }
+
+  in_step = real[0] * real[1] + imaginary[0] * imaginary[1]
+  Hum {
+    left: real[0].hypot(imaginary[0]),
+    right: real[1].hypot(imaginary[1]),
+    phase: (imaginary[0] * real[1] - real[0] * imaginary[1]).atan2(in_step).to_degrees(),
+  }
+}
+
+pub fn Hum.degrees_left(self) -> F64 { 2.0 * @left.atan2(@right).to_degrees() - 90.0 }
+pub fn Hum.strength(self) -> F64 { @left.hypot(@right) }
+
+pub fn gain_in_decibels(strength: F64, other: F64) -> F64 { 20.0 * (strength / other).log10() }
