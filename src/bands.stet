@@ -17,7 +17,8 @@ const edges: [Edge; band_count + 1] = [
 
 // Returns a band's first bin, and the one after its last.
 pub inline fn bins(band: Band) -> (Edge, Edge) {
-  claim result.0 < result.1
+  claim result.0 + 4 <= result.1
+  claim (band == 0 or result.0 >= 4) and (band == band_count - 1 or result.1 < frame_size)
 
   (edges[band], edges[band + 1])
 }

@@ -1,4 +1,5 @@
-// One frame: the bands' levels, their clues, the sound, and then zeros to fill its allowance.
+// One frame: the bands' levels, their clues, the sound, a footer, and then zeros to fill its
+// allowance.
 //
 // Every frame of a recording is the same size and can be read by itself, so seeking takes no
 // search.
@@ -8,6 +9,7 @@ import ./analysis { Estimates }
 import ./bands { Levels }
 import ./clues { Allowance, Clues }
 import ./codes { Reader, Writer, bits_in, written }
+import ./footer { Footer }
 import ./mono
 import ./pulses { Spectrum }
 
@@ -27,7 +29,13 @@ pub spec fn holds_silence(bytes: [u8]) -> Bool {
 }
 
 // Appends a frame with the given pressure spectrum.
-pub fn write(spectrum: Spectrum, estimates: Estimates, allowance: Allowance, edit out: List<u8>) {
+pub fn write(
+  spectrum: Spectrum,
+  estimates: Estimates,
+  allowance: Allowance,
+  edit out: List<u8>,
+  ending: Footer = Footer {},
+) {
   spec measured = bands.measure_levels(spectrum)
 
   // Nothing is cut off to make this true: the frame is only ever padded.
@@ -47,7 +55,9 @@ pub fn write(spectrum: Spectrum, estimates: Estimates, allowance: Allowance, edi
   clues.write(chosen, levels, edit writer)
   spec start = bits_in(before) + (bands.levels_code(levels, 0) + clues.code(chosen, levels))
   prove written(writer) == start
-  mono.write(spectrum, levels, 8 * (end - writer.out.size) - writer.pending, edit writer)
+  room = 8 * (end - writer.out.size) - writer.pending
+  mono.write(spectrum, levels, room - ending.bit_count(), edit writer)
+  ending.write(edit writer)
   out = codes.finish(writer, end)
 
   prove start.is_prefix_of(bits_in(out))
@@ -55,7 +65,7 @@ pub fn write(spectrum: Spectrum, estimates: Estimates, allowance: Allowance, edi
   proof codes.bits_tell_bytes(out[..before.size], before)
 }
 
-pub data Frame { levels: Levels, clues: Clues, spectrum: Spectrum }
+pub data Frame { levels: Levels, clues: Clues, spectrum: Spectrum, footer: Footer = Footer {} }
 
 pub fn Frame.is_silent(self) -> Bool { @levels.all(level => level == 0) }
 
@@ -83,6 +93,7 @@ pub fn read(bytes: [u8], allowance: Allowance) -> Frame {
 
   // The noise's seed comes from the frame, so that two recordings played together don't share it.
   mono.read(edit reader, levels, crc.crc32c(0, bytes), edit frame.spectrum)
+  frame.footer = footer.read(edit reader)
   frame
 }
 
@@ -95,7 +106,8 @@ pub fn read_pulses(bytes: [u8], allowance: Allowance) -> Spectrum {
   counts
 }
 
-// A patch is other clues for a frame that's already written, padded to this many bytes.
+// A patch is other clues for a frame that's already written, padded to this many bytes. If there's
+// room, they're followed by a 1 and another footer.
 pub fn patch_size(allowance: Allowance) -> Size { clues.max_bits(allowance).ceil_div(8) }
 
 // Appends a patch for the frame that has this pressure spectrum.
@@ -104,6 +116,7 @@ pub fn write_patch(
   estimates: Estimates,
   allowance: Allowance,
   edit out: List<u8>,
+  ending: Footer = Footer {},
 ) {
   spec measured = bands.measure_levels(spectrum)
 
@@ -115,6 +128,11 @@ pub fn write_patch(
   var writer = Writer.append_to(replace(edit out, []))
   levels = bands.measure_levels(spectrum)
   clues.write(clues.choose(estimates, levels, allowance), levels, edit writer)
+  if ending.bit_count() < 8 * (end - writer.out.size) - writer.pending {
+    codes.put(edit writer, 1, 1)
+    ending.write(edit writer)
+  }
+
   out = codes.finish(writer, end)
 }
 
@@ -129,4 +147,5 @@ pub fn Frame.apply_patch(edit self, patch: [u8], allowance: Allowance) {
 
   var reader = Reader(patch)
   @clues = clues.read(edit reader, @levels, allowance)
+  if reader.bits(1) == 1 { @footer = footer.read(edit reader) }
 }

@@ -1,6 +1,7 @@
 import random
 import ./analysis { Estimate }
 import ./bands { band_count }
+import ./borders { Borders }
 import ./directions { Vector }
 
 const up = Vector { front: 0.0, left: 0.0, up: 1.0 }
@@ -28,6 +29,34 @@ test "the hardest frame fits, and keeps its levels and directions" {
   frame = read(out[1..], allowance)
   expect frame.levels == bands.measure_levels(hardest_spectrum())
   expect frame.clues.all(clue => clue.spread == 0 and clue.direction == up)
+}
+
+test "a footer reads back after the hardest frame, and after its patch if there's room" (
+  ending: Footer,
+  allowance: Allowance,
+) {
+  var out = List<u8>(), patch = List<u8>()
+  write(hardest_spectrum(), all_sharp, allowance, edit out, ending)
+  var frame = read(out, allowance)
+  expect frame.footer == ending
+
+  write_patch(hardest_spectrum(), all_sharp, 2_048, edit patch, ending)
+  frame.footer = Footer {}
+  frame.apply_patch(patch, 2_048)
+  expect frame.footer == ending
+}
+
+test "the longest footer fits the smallest frame, and a patch that has no room leaves it there" {
+  longest = Footer { borders: Borders { shifts: [2; band_count - 1] } }
+  var out = List<u8>(), patch = List<u8>()
+  write(hardest_spectrum(), all_sharp, 512, edit out, longest)
+  write_patch(hardest_spectrum(), all_sharp, 512, edit patch, Footer {
+    borders: Borders { shifts: [1; band_count - 1] },
+  })
+
+  var frame = read(out, 512)
+  frame.apply_patch(patch, 512)
+  expect frame.footer == longest
 }
 
 test "a silent frame reads back as silent" {

@@ -48,10 +48,15 @@ pub simd fn Renderer.render(
 
   // The block's channels are the left ear, the right ear, and the wash that's to be scrambled or
   // turned.
-  var block = mdct.silent_block
+  var block = mdct.silent_block, below = Gains { left: 0.0, right: 0.0, wash: 0.0 }
   for band, clue in frame.clues {
     var gains = stereo.gains(clue.direction, clue.diffuseness(), left_ear)
-    (start, end) = bands.bins(band)
+    (start, end) = frame.footer.borders.bins(band)
+    if frame.footer.borders.below(band) % 2 != 0 {
+      block[start - 1] = pan_shared(frame.spectrum[start - 2..start + 1], below, gains)
+    }
+
+    below = gains
     if is_turned(band, clue) {
       for bin in start..end {
         swayed = gains.for_steadiness(steadiness[bin]).swayed(sway(bin, index))
@@ -141,4 +146,22 @@ inline fn pan(value: F32, gains: Gains) -> Row {
 
 inline fn pan_turned(value: F32, gains: Gains) -> Row {
   [gains.left * value, gains.right * value, 0.0, gains.wash * value]
+}
+
+// Pans the middle one of three bins, which holds part of a tone from the band on each side.
+inline fn pan_shared(values: [F32], below: Gains, above: Gains) -> Row {
+  require values.size == 3
+
+  (low, high) = (below.for_steadiness(1.0), above.for_steadiness(1.0))
+
+  // A change of gain between a tone's bins mirrors part of it to another pitch. A little of the
+  // bins beside this one, turned by a right angle, cancels about half of that.
+  change = (high.left - high.right) - (low.left - low.right)
+  turned = -0.03 * change * (values[0] + values[2])
+  [
+    (low.left + high.left) / 2.0 * values[1],
+    (low.right + high.right) / 2.0 * values[1],
+    0.0,
+    turned,
+  ]
 }

@@ -34,6 +34,20 @@ test "wash fades into a silence, and isn't cut off" {
   expect out[out.size - 16..].all(sample => sample.abs() < 0.01)
 }
 
+test "the bins that a border has passed are played with the band that they're now in" {
+  (shift, left_share) = each((-2, 0.0), (-1, 0.5), (0, 1.0))
+  var moved = wash_frame(1.0), renderer = Renderer(), out: Stereo = [0.0; 2 * frame_size]
+  moved.spectrum = pulses.silent_spectrum
+  moved.spectrum[7] = 1.0
+  moved.clues[1] = Clue { spread: 0, precision: 9, direction: left }
+  moved.clues[2] = Clue { spread: 0, precision: 9, direction: Vector { ..left, left: -1.0 } }
+  moved.footer.borders.shifts[1] = shift
+  renderer.render(moved, 0, tones.no_tones, left, edit out)
+
+  (to_left, to_right) = (F64(out[2_000]), F64(out[2_001]))
+  expect (to_left / (to_left + to_right)).is_near(left_share, 1e-6)
+}
+
 test "no echo of a sound is left for after a silence" {
   expect render_sizes([1.0, 1.0, 0.0, 1e-4]) == render_sizes([1e-4])
 }

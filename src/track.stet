@@ -43,7 +43,7 @@ pub fn Track.new(allowance: Allowance) -> Track {
 pub fn Track.add(edit self, block: Block) {
   claim @was_silent == old @was_silent + [mdct.is_silent(block)] and @allowance == old @allowance
   claim @out.starts_with(old @out)
-  claim before frame.write(_, _, allowance, _) { allowance == old @allowance }
+  claim before frame.write(_, _, allowance, _, _) { allowance == old @allowance }
 
   var spectra = mdct.silent_block, pressure = pulses.silent_spectrum
   mdct.forward(@earlier, block, edit spectra)

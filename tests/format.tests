@@ -1,6 +1,9 @@
 import crc
 import dirac { Allowance, Head, Loop, LoopOptions, Player }
 import random
+import /src/container
+import /src/course { Course }
+import /src/footer { Footer }
 import /src/frame
 import ./scenes { decibels, difference, ears, energy, place, play, play_rest, tone, unroll, wash }
 
@@ -30,6 +33,22 @@ test "a loop that was saved earlier still goes round" {
     (heard, wanted) = (left[start..][..1_000], expected[start..][..1_000])
     expect decibels(wanted, difference(heard, wanted)) > 30.0
     expect energy(right[start..][..1_000]) < 0.001 * energy(wanted)
+  }
+}
+
+test "frames and patches that were saved before there were footers have empty ones" {
+  recording = each(two_tones, saved_loop)
+  header = container.check(recording)
+  for index in 0..header.frame_count() {
+    bytes = recording[header.offset_of(index)..header.offset_of(index + 1)]
+    var found = frame.read(bytes, header.allowance)
+    if header.loop is some(region)
+        and Course { region, lap: :rejoined }.patch_for(index, header.allowance) is some(patch) {
+      start = header.patch_offset(region, patch)
+      found.apply_patch(recording[start..][..frame.patch_size(header.allowance)], header.allowance)
+    }
+
+    expect found.footer == Footer {}
   }
 }
 
