@@ -6,7 +6,8 @@
 
 import ./bands { Band, band_count }
 import ./directions { Vector, nowhere }
-import ./mdct { Block, Row }
+import ./mdct { Block }
+import ./sums { Sums, sum_bins }
 
 // The diffuseness is 0 for a single source, and 1 for sound that comes equally from everywhere.
 pub data Estimate { intensity: Vector, diffuseness: F32 }
@@ -15,9 +16,6 @@ pub type Estimates = [Estimate; band_count]
 // Any few bins seem to have a direction, so a band with fewer than this borrows from earlier
 // frames.
 const bins_per_estimate = 64
-
-// Sums over some bins: of each channel times the pressure, and of the squares of all four.
-data Sums { products: Row = mdct.silent_row, energy: F32 = 0.0 }
 
 // Running sums over a band's frames.
 data History {
@@ -40,40 +38,13 @@ pub simd fn Analyzer.estimate(edit self, spectrum: Block) -> Estimates {
 
     // A source that fades as it moves away would lag too far behind its louder past.
     most_times: F32 = if history.is_moving { 1.2 } else { 2.0 }
-    weight = weight_of_past(now.energy, history.sums.energy, decay_of(band), most_times)
+    weight = sums.weight_of_past(now.energy, history.sums.energy, decay_of(band), most_times)
     history.sums = now.plus(history.sums, weight)
     history.lengths = now.intensity().length() + weight * history.lengths
     estimates[band] = history.estimate()
   }
 
   estimates
-}
-
-inline fn sum_bins(rows: [Row]) -> Sums {
-  var products = mdct.silent_row, squares = mdct.silent_row
-  for row in rows {
-    for k in 0..4 { products[k] += row[k] * row[0] }
-    for k in 0..4 { squares[k] += row[k] * row[k] }
-  }
-
-  Sums { products, energy: (squares[0] + squares[1] + squares[2] + squares[3]) / 2.0 }
-}
-
-inline fn Sums.plus(self, other: Sums, weight: F32 = 1.0) -> Sums {
-  var products = mdct.silent_row
-  for k in 0..4 { products[k] = @products[k] + weight * other.products[k] }
-  Sums { products, energy: @energy + weight * other.energy }
-}
-
-inline fn Sums.intensity(self) -> Vector {
-  Vector { front: @products[3], left: @products[1], up: @products[2] }
-}
-
-// In a running sum, the past counts for at most some times what it would in a steady sound.
-// Otherwise a bang would lend its direction to the quiet that follows it, for seconds.
-inline fn weight_of_past(energy: F32, past_energy: F32, decay: F32, most_times: F32) -> F32 {
-  most_energy = most_times * energy * decay / (1.0 - decay)
-  if past_energy * decay > most_energy { most_energy / past_energy } else { decay }
 }
 
 inline fn decay_of(band: Band) -> F32 {
