@@ -5,9 +5,11 @@
 // the diffuseness is the share of the energy that has no intensity to show for it.
 
 import ./bands { Band, band_count }
+import ./borders { Borders }
 import ./directions { Vector, nowhere }
 import ./mdct { Block }
-import ./sums { Sums, sum_bins }
+import ./sums { Sums }
+import ./surveyor { Survey, Surveyor }
 
 // The diffuseness is 0 for a single source, and 1 for sound that comes equally from everywhere.
 pub data Estimate { intensity: Vector, diffuseness: F32 }
@@ -24,17 +26,24 @@ data History {
   is_moving: Bool = false,
 }
 
-pub type Analyzer { histories: [History; band_count] = [History {}; band_count] }
+pub type Analyzer {
+  histories: [History; band_count] = [History {}; band_count],
+  surveyor: Surveyor = Surveyor(),
+  pub borders: Borders = Borders {},  // Those of the last frame.
+}
 
 pub fn Analyzer.new() -> Analyzer { Analyzer {} }
 
-// Takes the next frame's spectrum, in AmbiX's order: pressure, left, up and front.
+// Takes the next frame's spectrum, in AmbiX's order: pressure, left, up and front. It also chooses
+// the borders between the bands.
 pub simd fn Analyzer.estimate(edit self, spectrum: Block) -> Estimates {
+  survey = Survey(spectrum)
+  @borders = @surveyor.choose(survey, @borders)
+
   var estimates = [Estimate { intensity: nowhere, diffuseness: 1.0 }; band_count]
   for band in 0..band_count {
     edit history = @histories[band]
-    (start, end) = bands.bins(band)
-    now = sum_bins(spectrum[start..end])
+    now = survey.within(band, @borders.below(band), @borders.above(band))
 
     // A source that fades as it moves away would lag too far behind its louder past.
     most_times: F32 = if history.is_moving { 1.2 } else { 2.0 }

@@ -15,6 +15,16 @@ pub inline fn Vector.dot(self, other: Vector) -> F32 {
 
 pub inline fn Vector.length(self) -> F32 { @dot(self).sqrt() }
 
+pub inline fn Vector.plus(self, other: Vector) -> Vector {
+  Vector { front: @front + other.front, left: @left + other.left, up: @up + other.up }
+}
+
+pub inline fn Vector.minus(self, other: Vector) -> Vector { @plus(other.times(-1.0)) }
+
+pub inline fn Vector.times(self, factor: F32) -> Vector {
+  Vector { front: factor * @front, left: factor * @left, up: factor * @up }
+}
+
 pub const nowhere = Vector { front: 0.0, left: 0.0, up: 0.0 }
 
 // A higher precision is a finer grid. Precision 0 stores no direction at all.

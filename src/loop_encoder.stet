@@ -93,9 +93,9 @@ pub fn LoopEncoder.finish(take self) -> List<u8> fails BadLoop {
 
   region = @wanted.for_length(@length())
   joined = seam.join(copy @closing.last_items(4 * (margin + region.fade)), @opening, region.fade)
-  seam_bytes = seam.write(joined, region, @options)
 
   var recording = (take @plain).finish()
+  seam_bytes = seam.write(joined, recording[container.header_size..], region, @options)
   container.add_loop(edit recording, region, seam_bytes)
   recording
 }

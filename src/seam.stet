@@ -15,7 +15,8 @@ import math { pi }
 import ./analysis { Analyzer }
 import ./container
 import ./encoder { Layout, Options }
-import ./frame
+import ./footer { Footer }
+import ./frame { Frame }
 import ./loops { Loop, tone_reach }
 import ./mdct { Block, frame_size }
 import ./pulses
@@ -44,9 +45,10 @@ pub fn join(take closing: List<F32>, opening: [F32], fade: Size) -> List<F32> {
   closing
 }
 
-// Returns the seam for the samples that `join` gave.
-pub fn write(joined: [F32], region: Loop, options: Options) -> List<u8> {
+// Returns the seam for the samples that `join` gave. `own` starts with the recording's own frames.
+pub fn write(joined: [F32], own: [u8], region: Loop, options: Options) -> List<u8> {
   require joined.size == 4 * (2 * margin + region.fade)
+  require own.size >= region.end / frame_size * frame.byte_size(options.allowance)
   claim result.size == container.seam_size(region, options.allowance)
 
   // The frames outside the seam let the directions settle, and show which tones are steady.
@@ -54,6 +56,7 @@ pub fn write(joined: [F32], region: Loop, options: Options) -> List<u8> {
   (first, end) = (origin.ceil_div(frame_size), region.end / frame_size + tone_reach)
   var track = Track(options.allowance)
   for index in first..end {
+    if index == region.seam_start() { track.follow(frame_at(own, index - 1, options)) }
     track.add(block_at(joined, index * frame_size - origin, options.layout))
   }
 
@@ -66,12 +69,13 @@ pub fn write(joined: [F32], region: Loop, options: Options) -> List<u8> {
   }
 
   tones.save(signs.steadiness(), edit seam)
-  write_patches(joined, region, options, edit seam)
+  write_patches(joined, own, region, options, edit seam)
   seam
 }
 
-fn write_patches(joined: [F32], region: Loop, options: Options, edit out: List<u8>) {
+fn write_patches(joined: [F32], own: [u8], region: Loop, options: Options, edit out: List<u8>) {
   require joined.size == 4 * (2 * margin + region.fade)
+  require own.size >= region.end / frame_size * frame.byte_size(options.allowance)
   claim out.size
     == old out.size + loops.patch_count(options.allowance) * frame.patch_size(options.allowance)
 
@@ -87,12 +91,26 @@ fn write_patches(joined: [F32], region: Loop, options: Options, edit out: List<u
     var spectra = mdct.silent_block, pressure = pulses.silent_spectrum
     mdct.forward(earlier, later, edit spectra)
     earlier = later
+    for bin in 0..frame_size { pressure[bin] = spectra[bin][0] }
+
+    // Where a choice is close, a patch makes it as its own frame did, so nothing moves after them.
+    if index >= first_patched {
+      patched = frame_at(own, index, options)
+      analyzer.borders = patched.footer.borders
+    }
 
     estimates = analyzer.estimate(spectra)
     if index < first_patched { continue }
-    for bin in 0..frame_size { pressure[bin] = spectra[bin][0] }
-    frame.write_patch(pressure, estimates, options.allowance, edit out)
+    ending = Footer { borders: analyzer.borders }
+    frame.write_patch(pressure, estimates, options.allowance, edit out, ending)
   }
+}
+
+fn frame_at(frames: [u8], index: Size, options: Options) -> Frame {
+  require (index + 1) * frame.byte_size(options.allowance) <= frames.size
+
+  size = frame.byte_size(options.allowance)
+  frame.read(frames[index * size..][..size], options.allowance)
 }
 
 fn block_at(samples: [F32], start: Size, layout: Layout) -> Block {

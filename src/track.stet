@@ -3,7 +3,8 @@
 import ./analysis { Analyzer }
 import ./clues { Allowance }
 import ./container { Header, has_silent_frame }
-import ./frame
+import ./footer { Footer }
+import ./frame { Frame }
 import ./mdct { Block, frame_size }
 import ./pulses
 
@@ -50,9 +51,14 @@ pub fn Track.add(edit self, block: Block) {
   @earlier = block
 
   for bin in 0..frame_size { pressure[bin] = spectra[bin][0] }
-  frame.write(pressure, @analyzer.estimate(spectra), @allowance, edit @out)
+  estimates = @analyzer.estimate(spectra)
+  ending = Footer { borders: @analyzer.borders }
+  frame.write(pressure, estimates, @allowance, edit @out, ending)
   @was_silent = proof_only(@was_silent + [mdct.is_silent(block)])
 }
+
+// Carries on from a frame of another track. Where a choice is close, it then goes the same way.
+pub fn Track.follow(edit self, other: Frame) { @analyzer.borders = other.footer.borders }
 
 // Returns the frames that have been written.
 pub fn Track.frames(self) -> [u8] {
