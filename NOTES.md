@@ -20,6 +20,7 @@
 14. A sound that's too loud never wraps around.
 15. The kind of buffer never changes where a player is, or how long it plays.
 16. A sound is heard on its own side, and a mirrored scene is heard as the mirror image, within README.md's limits.
+17. A steady tone keeps its side and its pitch beside a tone in another band. README.md says how close and how unequal they may be.
 
 ## Other rules
 - Stereo is panned by level, with no model of a head. So a source in front and its mirror image behind sound the same until the head turns.
@@ -31,7 +32,7 @@
 - Below 6 kHz, a sound that's mostly direct has its width as a difference of phase between the ears, which sways about once a second. It's a little narrower than the input, and has no width below 23 Hz.
 - A click that has no direction can have a faint echo up to 21 ms before it, even at the largest allowance.
 - A new head angle fades in over the next whole frame, so a turn is complete within 2,048 samples.
-- A band has one direction, so two sounds that share a band are heard as one wider sound.
+- A band has one direction, so two sounds that share a band are heard as one wider sound. The border between two bands moves by up to 23 Hz, to part two sounds or to clear a tone.
 - The wash within about 60 Hz of a steady tone is heard where the tone is, from up to a second before the tone until a second after it.
 - Noise that repeats exactly, more than about twice a second, can count as many steady tones, and then loses its width.
 - The bands are fixed fractions of the sample rate, and are chosen for 44.1 and 48 kHz. Nothing is resampled.
@@ -40,6 +41,7 @@
 - The dither runs on through buffers of floats, so a 16-bit buffer holds the same whichever kind came before it.
 - Two recordings have unrelated dither, unless they have the same length and the same middle frame, such as a silent one.
 - A seek doesn't fade, and nor does the end of a recording.
+- Versions of this package from before borders could move still play a newer recording, but as if none had.
 - A loop with no fade joins its samples as they are, so if its end doesn't lead into its start, that step is heard.
 - A looping player that seeks into the fade hears the fade from there. One that seeks to the start hears it as it follows the intro.
 - After a join, low directions follow on from the loop's end for 0.9 seconds, or 0.65 at the least allowance. From there on they're those of the first pass, in which about 1% of the intro's direction may be left.

@@ -7,8 +7,8 @@
 import ./bands { Band, band_count }
 import ./borders { Borders }
 import ./directions { Vector, nowhere }
-import ./mdct { Block }
-import ./sums { Sums }
+import ./mdct { Block, Row, frame_size }
+import ./sums { Sums, sum_bins }
 import ./surveyor { Survey, Surveyor }
 
 // The diffuseness is 0 for a single source, and 1 for sound that comes equally from everywhere.
@@ -23,6 +23,7 @@ const bins_per_estimate = 64
 data History {
   sums: Sums = Sums {},
   lengths: F32 = 0.0,  // Of each frame's own intensity.
+  leaked: F32 = 0.0,   // The most intensity that tones beside the band can have canceled.
   is_moving: Bool = false,
 }
 
@@ -50,6 +51,12 @@ pub simd fn Analyzer.estimate(edit self, spectrum: Block) -> Estimates {
     weight = sums.weight_of_past(now.energy, history.sums.energy, decay_of(band), most_times)
     history.sums = now.plus(history.sums, weight)
     history.lengths = now.intensity().length() + weight * history.lengths
+
+    (start, end) = @borders.bins(band)
+    direction = history.sums.intensity().unit()
+    history.leaked = most_leaked(spectrum[max(start - leak_reach, 0)..start], direction)
+      + most_leaked(spectrum[end..min(end + leak_reach, frame_size)], direction)
+      + weight * history.leaked
     estimates[band] = history.estimate()
   }
 
@@ -61,6 +68,16 @@ inline fn decay_of(band: Band) -> F32 {
   F32(max(bins_per_estimate - (end - start), 0)) / F32(bins_per_estimate + end - start)
 }
 
+// A tone within this many bins of a border puts up to this share of its energy across it. That's
+// enough to make a much weaker tone there seem diffuse.
+const leak_reach = 4
+const leak_share: F32 = 0.02
+
+inline fn most_leaked(beside: [Row], direction: Vector) -> F32 {
+  intensity = sum_bins(beside).intensity()
+  leak_share * (intensity.length() - intensity.dot(direction))
+}
+
 // Averaging makes a source that turns by about 300 degrees a second seem this diffuse.
 const most_smear: F32 = 0.33
 
@@ -68,7 +85,10 @@ inline fn History.estimate(edit self) -> Estimate {
   (intensity, energy) = (@sums.intensity(), @sums.energy)
   if energy == 0.0 { return Estimate { intensity, diffuseness: 1.0 } }
 
-  overall = 1.0 - intensity.length() / energy
+  // Wash beside a loud tone mustn't seem direct, so only so much of a leak is made up for.
+  direct = intensity.length()
+  restored: F32 = if 3.0 * direct > energy { min(@leaked, direct / 2.0) } else { 0.0 }
+  overall = 1.0 - (direct + restored) / energy
 
   // Wash cancels within each frame, by well over a quarter of what it does overall. A source that
   // moves only cancels from one frame to another, and mustn't be played as wash.

@@ -25,6 +25,11 @@ pub inline fn Vector.times(self, factor: F32) -> Vector {
   Vector { front: factor * @front, left: factor * @left, up: factor * @up }
 }
 
+// Returns the same direction with a length of 1, unless it's too short to measure.
+pub inline fn Vector.unit(self) -> Vector {
+  if @length() > 0.0 { @times(1.0 / @length()) } else { self }
+}
+
 pub const nowhere = Vector { front: 0.0, left: 0.0, up: 0.0 }
 
 // A higher precision is a finer grid. Precision 0 stores no direction at all.
