@@ -49,7 +49,7 @@ const no_clue = Clue {
 }
 
 // How many precisions every band gives up, so that a frame's directions fit their share of it.
-type Cut = Int where 0 <= it <= max_cut
+pub type Cut = Int where 0 <= it <= max_cut
 
 const max_cut = 6  // This is enough for the smallest frame, even if every band is sharp.
 
@@ -165,6 +165,9 @@ pub fn choose(estimates: Estimates, levels: Levels, allowance: Allowance) -> Clu
   set_precisions(edit clues, allowance)
   clues
 }
+
+// The cut of a frame in which every band is sharp.
+pub fn most_cut(allowance: Allowance) -> Cut { max(12 - allowance / 84, 0) }
 
 // The bits of the spreads from one band up.
 spec fn spreads_code(clues: Clues, levels: Levels, from: Int) -> [Int] {

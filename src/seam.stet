@@ -13,10 +13,12 @@
 
 import math { pi }
 import ./analysis { Analyzer }
+import ./bands
 import ./container
 import ./encoder { Layout, Options }
 import ./footer { Footer }
 import ./frame { Frame }
+import ./holder { Holder }
 import ./loops { Loop, tone_reach }
 import ./mdct { Block, frame_size }
 import ./pulses
@@ -82,7 +84,7 @@ fn write_patches(joined: [F32], own: [u8], region: Loop, options: Options, edit 
   // These frames are numbered as the recording's own are, so the first ones may be negative.
   origin = region.start - region.fade - margin
   first_patched = region.first_rejoined_frame()
-  var analyzer = Analyzer(), earlier = mdct.silent_block
+  var analyzer = Analyzer(), holder = Holder(), earlier = mdct.silent_block
   for index in origin.ceil_div(frame_size)..first_patched + loops.patch_count(options.allowance) {
     invariant out.size
       == old out.size + max(index - first_patched, 0) * frame.patch_size(options.allowance)
@@ -97,9 +99,11 @@ fn write_patches(joined: [F32], own: [u8], region: Loop, options: Options, edit 
     if index >= first_patched {
       patched = frame_at(own, index, options)
       analyzer.borders = patched.footer.borders
+      holder.follow(patched)
     }
 
-    estimates = analyzer.estimate(spectra)
+    levels = bands.measure_levels(pressure)
+    estimates = holder.hold(analyzer.estimate(spectra), levels, options.allowance)
     if index < first_patched { continue }
     ending = Footer { borders: analyzer.borders }
     frame.write_patch(pressure, estimates, options.allowance, edit out, ending)

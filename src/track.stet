@@ -1,16 +1,19 @@
 // A recording that's being written, one block of samples at a time.
 
 import ./analysis { Analyzer }
+import ./bands
 import ./clues { Allowance }
 import ./container { Header, has_silent_frame }
 import ./footer { Footer }
 import ./frame { Frame }
+import ./holder { Holder }
 import ./mdct { Block, frame_size }
 import ./pulses
 
 pub type Track {
   pub readonly allowance: Allowance,
   analyzer: Analyzer,
+  holder: Holder,
   earlier: Block,
   out: List<u8>,
   pub readonly was_silent: ProofOnly<List<Bool>>,  // For each block so far.
@@ -34,6 +37,7 @@ pub fn Track.new(allowance: Allowance) -> Track {
   Track {
     allowance,
     analyzer: Analyzer(),
+    holder: Holder(),
     earlier: mdct.silent_block,
     out: List.filled(container.header_size, u8(0)),
     was_silent: proof_only([]),
@@ -51,14 +55,17 @@ pub fn Track.add(edit self, block: Block) {
   @earlier = block
 
   for bin in 0..frame_size { pressure[bin] = spectra[bin][0] }
-  estimates = @analyzer.estimate(spectra)
+  estimates = @holder.hold(@analyzer.estimate(spectra), bands.measure_levels(pressure), @allowance)
   ending = Footer { borders: @analyzer.borders }
   frame.write(pressure, estimates, @allowance, edit @out, ending)
   @was_silent = proof_only(@was_silent + [mdct.is_silent(block)])
 }
 
 // Carries on from a frame of another track. Where a choice is close, it then goes the same way.
-pub fn Track.follow(edit self, other: Frame) { @analyzer.borders = other.footer.borders }
+pub fn Track.follow(edit self, other: Frame) {
+  @analyzer.borders = other.footer.borders
+  @holder.follow(other)
+}
 
 // Returns the frames that have been written.
 pub fn Track.frames(self) -> [u8] {

@@ -1,0 +1,75 @@
+// Holds a sound's estimates still, for as long as the sound is.
+//
+// Estimates waver by chance. One that's between two steps of what a frame can store would be
+// rounded first one way and then the other, and a tone's level in each ear would jump. So each has
+// some slack, like a loose gear: it only moves when what's measured is further from it than that.
+
+import ./analysis { Estimate, Estimates }
+import ./bands { Levels, band_count }
+import ./clues { Allowance }
+import ./directions { Vector, nowhere }
+import ./frame { Frame }
+
+data Held { direction: Vector = nowhere, diffuseness: F32 = 1.0 }
+
+pub type Holder { held: [Held; band_count] = [Held {}; band_count] }
+
+pub fn Holder.new() -> Holder { Holder {} }
+
+// Takes the next frame's estimates, and returns those to store.
+pub fn Holder.hold(
+  edit self,
+  take estimates: Estimates,
+  levels: Levels,
+  allowance: Allowance,
+) -> Estimates {
+  can_be_coarse = clues.most_cut(allowance) > 0
+  var loudest = 0
+  for band, estimate in estimates {
+    if levels[band] > levels[loudest] { loudest = band }
+    @held[band].diffuseness = estimate.diffuseness
+    @held[band].take_direction(estimate.intensity.unit(), can_be_coarse)
+  }
+
+  // All of one source's bands have to round the same way, or a tone between two of them would beat.
+  lead = @held[loudest].direction
+  for band in 0..band_count {
+    edit held = @held[band]
+    if lead.minus(estimates[band].intensity.unit()).length() < held.slack(can_be_coarse) {
+      held.direction = lead
+    }
+
+    estimates[band] = Estimate { intensity: held.direction, diffuseness: held.diffuseness }
+  }
+
+  estimates
+}
+
+// Carries on from a frame that another holder chose, and so rounds as that one did.
+pub fn Holder.follow(edit self, other: Frame) {
+  for band, clue in other.clues { @held[band].direction = clue.direction }
+}
+
+// Above this diffuseness, no tone has half of a band's power, and nothing is held.
+const most_held: F32 = 0.69
+
+// In radians. It's within what README.md's table of degrees has to spare.
+const lone_slack: F32 = 0.003
+
+// With more wash than this, a step of a grid that isn't cut hardly changes an ear's level. Wavering
+// then helps, since it evens out the rounding.
+const most_held_if_fine: F32 = 0.015
+
+inline fn Held.slack(self, can_be_coarse: Bool) -> F32 {
+  if @diffuseness > if can_be_coarse { most_held } else { most_held_if_fine } { return 0.0 }
+
+  // Wash makes a direction waver by about a quarter of this.
+  lone_slack + 0.3 * @diffuseness.sqrt()
+}
+
+inline fn Held.take_direction(edit self, measured: Vector, can_be_coarse: Bool) {
+  (gap, slack) = (@direction.minus(measured), @slack(can_be_coarse))
+  if gap.length() > slack {
+    @direction = measured.plus(gap.times(slack / gap.length())).unit()
+  }
+}
