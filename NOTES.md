@@ -21,13 +21,14 @@
 15. The kind of buffer never changes where a player is, or how long it plays.
 16. A sound is heard on its own side, and a mirrored scene is heard as the mirror image, within README.md's limits.
 17. A steady tone keeps its side and its pitch beside a tone in another band. README.md says how close and how unequal they may be.
+18. A steady tone that holds still holds its level in each ear.
 
 ## Other rules
 - Stereo is panned by level, with no model of a head. So a source in front and its mirror image behind sound the same until the head turns.
 - A silent band stores neither a spread nor a direction, and rule 2 compares the bands that have sound.
 - Silence is judged on the pressure channel alone. A band of it that's below about -138 dB is silent.
 - An allowance is rounded down to whole bytes, and every frame is padded to that size, even a silent one.
-- Directions take at most a quarter of a frame. If they'd need more, all of them get coarser together. The most diffuse bands store no direction.
+- Directions take at most a quarter of a frame. If they'd need more, all of them get coarser together. While a lone source is the loudest sound, they stay that coarse, apart from getting finer once, 16 frames later. The most diffuse bands store no direction.
 - What there are no bits for is played as noise of about the right level, starting with the highest bands.
 - Below 6 kHz, a sound that's mostly direct has its width as a difference of phase between the ears, which sways about once a second. It's a little narrower than the input, and has no width below 23 Hz.
 - A click that has no direction can have a faint echo up to 21 ms before it, even at the largest allowance.

@@ -3,8 +3,8 @@
 
 import ./dirac { Allowance, Encoder, Head, LoopEncoder, Options, Player, SampleRate }
 import ./src/analysis { Estimates }
-import ./src/bands { band_count }
-import ./src/clues
+import ./src/bands { Levels, band_count }
+import ./src/clues { Clues, Cut }
 import ./src/container { Header }
 import ./src/encoder { header_of, is_silent_during, samples_of }
 import ./src/frame { Frame }
@@ -63,6 +63,36 @@ pub fn write_and_read(
   start = out.size
   frame.write(spectrum, estimates, allowance, edit out)
   frame.read(out[start..], allowance)
+}
+
+// A footer can make a frame's directions coarser. Whatever it says, the rules for them still hold.
+pub fn choose_and_coarsen(
+  estimates: Estimates,
+  levels: Levels,
+  allowance: Allowance,
+  cut: Cut,
+) -> Clues {
+  claim every a in 0..band_count {
+    every b in 0..band_count {
+      if levels[b] > 0 and estimates[a].diffuseness >= estimates[b].diffuseness {
+        result[a].precision <= result[b].precision
+      }
+    }
+  }
+
+  claim every band in 0..band_count {
+    if levels[band] > 0 and estimates[band].diffuseness <= 0.5 { result[band].precision > 0 }
+  }
+
+  claim every band in 0..band_count {
+    if levels[band] > 0 and estimates[band].diffuseness <= 0.01 {
+      result[band].precision >= min(allowance / 84 - 3, 9)
+    }
+  }
+
+  var chosen = clues.choose(estimates, levels, allowance)
+  clues.coarsen(edit chosen, cut, allowance)
+  chosen
 }
 
 // A frame that's patched is played with the clues that the encoder chose for the patch.

@@ -51,18 +51,18 @@ const no_clue = Clue {
 // How many precisions every band gives up, so that a frame's directions fit their share of it.
 pub type Cut = Int where 0 <= it <= max_cut
 
-const max_cut = 6  // This is enough for the smallest frame, even if every band is sharp.
+pub const max_cut = 6  // This is enough for the smallest frame, even if every band is sharp.
 
 fn precision_for(spread: Spread, cut: Cut) -> Precision {
   if spread == max_spread { 0 } else { max(max_precision - spread - cut, 1) }
 }
 
-fn direction_bits(clues: Clues, cut: Cut) -> Int {
+pub fn direction_bits(clues: Clues, cut: Cut) -> Int {
   clues.sum(clue => directions.max_bits(precision_for(clue.spread, cut)))
 }
 
 // Directions get up to a quarter of the frame, and the rest is kept for the sound.
-fn cut_for(clues: Clues, allowance: Allowance) -> Cut {
+pub fn cut_for(clues: Clues, allowance: Allowance) -> Cut {
   claim direction_bits(clues, result) <= allowance / 4
   claim max_precision - result >= min(allowance / 84 - 3, 9)
   claim every smaller in 0..result { direction_bits(clues, smaller) > allowance / 4 }
@@ -168,6 +168,24 @@ pub fn choose(estimates: Estimates, levels: Levels, allowance: Allowance) -> Clu
 
 // The cut of a frame in which every band is sharp.
 pub fn most_cut(allowance: Allowance) -> Cut { max(12 - allowance / 84, 0) }
+
+// Rounds the directions to the grids of a larger cut, but never a larger one than a hiss would get.
+pub fn coarsen(edit clues: Clues, cut: Cut, allowance: Allowance) {
+  claim has_same_spreads(clues, old clues)
+  claim every band in 0..band_count {
+    clues[band].precision == min(
+      (old clues)[band].precision,
+      precision_for(clues[band].spread, min(cut, most_cut(allowance))),
+    )
+  }
+
+  for edit clue in clues {
+    precision = precision_for(clue.spread, min(cut, most_cut(allowance)))
+    if precision < clue.precision {
+      (clue.precision, clue.direction) = (precision, directions.rounded(clue.direction, precision))
+    }
+  }
+}
 
 // The bits of the spreads from one band up.
 spec fn spreads_code(clues: Clues, levels: Levels, from: Int) -> [Int] {

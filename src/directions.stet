@@ -62,7 +62,7 @@ pub table max_bits(precision: Precision) -> Int {
 }
 
 // The direction that's stored for a vector: the point of the precision's grid that it snaps to.
-pub spec fn rounded(direction: Vector, precision: Precision) -> Vector {
+pub fn rounded(direction: Vector, precision: Precision) -> Vector {
   if precision == 0 { return nowhere }
   snap(direction, radius_of(precision)).direction()
 }

@@ -6,13 +6,13 @@
 
 import ./analysis { Estimate, Estimates }
 import ./bands { Levels, band_count }
-import ./clues { Allowance }
+import ./clues { Allowance, Clues, Cut }
 import ./directions { Vector, nowhere }
 import ./frame { Frame }
 
 data Held { direction: Vector = nowhere, diffuseness: F32 = 1.0 }
 
-pub type Holder { held: [Held; band_count] = [Held {}; band_count] }
+pub type Holder { held: [Held; band_count] = [Held {}; band_count], grid: Grid = Grid {} }
 
 pub fn Holder.new() -> Holder { Holder {} }
 
@@ -42,12 +42,24 @@ pub fn Holder.hold(
     estimates[band] = Estimate { intensity: held.direction, diffuseness: held.diffuseness }
   }
 
+  if not can_be_coarse { return estimates }
+  var chosen = clues.choose(estimates, levels, allowance)
+  if chosen[loudest].spread == 0 { @grid.fit(chosen, allowance) } else { @grid = Grid {} }
+
+  // The frame may store these on a finer grid, from which the player rounds them back again.
+  clues.coarsen(edit chosen, @grid.cut, allowance)
+  for band, clue in chosen { estimates[band].intensity = clue.direction }
   estimates
 }
+
+// The cut for the last frame's footer.
+pub fn Holder.cut(self) -> Cut { @grid.cut }
 
 // Carries on from a frame that another holder chose, and so rounds as that one did.
 pub fn Holder.follow(edit self, other: Frame) {
   for band, clue in other.clues { @held[band].direction = clue.direction }
+
+  @grid = Grid { cut: other.footer.cut, age: settled_age }
 }
 
 // Above this diffuseness, no tone has half of a band's power, and nothing is held.
@@ -71,5 +83,34 @@ inline fn Held.take_direction(edit self, measured: Vector, can_be_coarse: Bool) 
   (gap, slack) = (@direction.minus(measured), @slack(can_be_coarse))
   if gap.length() > slack {
     @direction = measured.plus(gap.times(slack / gap.length())).unit()
+  }
+}
+
+// At a small allowance, the faintest band can tip a frame into a coarser grid, and so move a lone
+// source. While there is one, the grid only gets finer once after each time it gets coarser, when
+// the onset or the bang that caused that is over.
+data Grid { cut: Cut = 0, age: Age = 0, needed: Cut = 0 }
+
+type Age = Int where 0 <= it <= settled_age  // In frames since the cut grew.
+
+const onset_age = 4
+const settled_age = 16
+
+// The finer grid leaves this many bits for faint bands that come and go.
+const spare_bits = 20
+
+fn Grid.fit(edit self, chosen: Clues, allowance: Allowance) {
+  cut = clues.cut_for(chosen, allowance)
+  if cut > @cut {
+    self = Grid { cut }
+  } else if @age < settled_age {
+    @age += 1
+    if @age > onset_age {
+      while @needed < @cut and clues.direction_bits(chosen, @needed) > allowance / 4 - spare_bits {
+        @needed += 1
+      }
+    }
+
+    if @age == settled_age { @cut = @needed }
   }
 }

@@ -448,6 +448,7 @@ fn Player.render_next(edit self, head: Head) {
     next.apply_patch(@bytes[start..][..frame.patch_size(@header.allowance)], @header.allowance)
   }
 
+  clues.coarsen(edit next.clues, next.footer.cut, @header.allowance)
   @renderer.render(next, @next_frame, @steadiness, stereo.left_ear(head), edit @rendered)
   @next_frame += 1
 }

@@ -105,7 +105,7 @@ fn write_patches(joined: [F32], own: [u8], region: Loop, options: Options, edit 
     levels = bands.measure_levels(pressure)
     estimates = holder.hold(analyzer.estimate(spectra), levels, options.allowance)
     if index < first_patched { continue }
-    ending = Footer { borders: analyzer.borders }
+    ending = Footer { cut: holder.cut(), borders: analyzer.borders }
     frame.write_patch(pressure, estimates, options.allowance, edit out, ending)
   }
 }

@@ -56,7 +56,7 @@ pub fn Track.add(edit self, block: Block) {
 
   for bin in 0..frame_size { pressure[bin] = spectra[bin][0] }
   estimates = @holder.hold(@analyzer.estimate(spectra), bands.measure_levels(pressure), @allowance)
-  ending = Footer { borders: @analyzer.borders }
+  ending = Footer { cut: @holder.cut(), borders: @analyzer.borders }
   frame.write(pressure, estimates, @allowance, edit @out, ending)
   @was_silent = proof_only(@was_silent + [mdct.is_silent(block)])
 }

@@ -1,6 +1,7 @@
 import crc
 import dirac { Allowance, Head, Loop, LoopOptions, Player }
 import random
+import /src/codes { Reader }
 import /src/container
 import /src/course { Course }
 import /src/footer { Footer }
@@ -72,6 +73,12 @@ fn fingerprint(allowance: Allowance) -> F64 {
   var total = 0.0
   for number in found { total += F64(number) * rng.float() }
   total
+}
+
+test "a footer means what it did in the first version that had them" {
+  var reader = Reader([0b1001_0101, 0b0111_1001, 0b0000_0001])
+  found = footer.read(edit reader)
+  expect found.cut == 5 and found.borders.shifts[..7] == [0, -2, -1, 0, 2, 1, 0]
 }
 
 // The proofs only show that the encoder and the player agree, so both could change together. If
