@@ -9,7 +9,7 @@ import /src/frame
 import /src/mdct
 import ./scenes {
   Degrees, Hum, Pose, correlation, decibels, difference, ears, energy, gain_in_decibels, hum_along,
-  hum_in, mirror, mix, open, open_looping, place, play, play_rest, turn,
+  hum_in, mirror, mix, normal_wash, open, open_looping, place, play, play_rest, turn,
 }
 
 const length = 4 * 48_000
@@ -353,6 +353,22 @@ test "a faint tone is still a centered tone, under a loud hiss in every other ba
   // The highest bands have the coarsest steps, and there the tone rounds to nothing in some frames.
   most_lost = if hertz < 15_000.0 { 1.5 } else if hertz < 18_000.0 { 3.0 } else { 6.0 }
   expect gain_in_decibels(hum.strength(), peak).is_near(0.0, most_lost)
+}
+
+test "a tone in light wash doesn't switch on and off in the far ear" {
+  set_time_limit(120s)
+  deviation = F64(each(12..=40)) * 0.005
+  stereo = play_rest(open(mix(place(sine(1_000.0, 0.1), 90.0), normal_wash(length, deviation))))
+
+  var states = List<Bool>()
+  for part in stereo[2 * 24_000..2 * 168_000].chunks(2 * 1_920) {
+    hum = hum_in(part, 1_000.0)
+    down = gain_in_decibels(hum.left, hum.right)
+    if down <= 20.0 or down > 30.0 { states.push(down <= 20.0) }
+  }
+
+  states.dedup()
+  expect states.size <= 2
 }
 
 // The next are of a tone in front whose pitch swings up and down, as a fan's might. The swing is in
