@@ -25,6 +25,7 @@
 
 ## Other rules
 - Stereo is panned by level, with no model of a head. So a source in front and its mirror image behind sound the same until the head turns.
+- A band's spread and direction have slack, so that they don't flicker. A slow change is heard a little late, and a partly direct sound's ratio of wash can be out by a factor of 1.45 before it's rounded. Rule 2 compares the spreads after that.
 - A silent band stores neither a spread nor a direction, and rule 2 compares the bands that have sound.
 - Silence is judged on the pressure channel alone. A band of it that's below about -138 dB is silent.
 - An allowance is rounded down to whole bytes, and every frame is padded to that size, even a silent one.

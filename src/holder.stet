@@ -10,7 +10,12 @@ import ./clues { Allowance, Clues, Cut }
 import ./directions { Vector, nowhere }
 import ./frame { Frame }
 
-data Held { direction: Vector = nowhere, diffuseness: F32 = 1.0 }
+data Held {
+  direction: Vector = nowhere,
+  diffuseness: F32 = 1.0,
+  average: F32 = 1.0,     // Of the diffusenesses that were measured since the sound began.
+  was_far: Bool = false,  // Whether the last of those was far from it.
+}
 
 pub type Holder { held: [Held; band_count] = [Held {}; band_count], grid: Grid = Grid {} }
 
@@ -27,7 +32,7 @@ pub fn Holder.hold(
   var loudest = 0
   for band, estimate in estimates {
     if levels[band] > levels[loudest] { loudest = band }
-    @held[band].diffuseness = estimate.diffuseness
+    @held[band].take_diffuseness(estimate.diffuseness)
     @held[band].take_direction(estimate.intensity.unit(), can_be_coarse)
   }
 
@@ -57,13 +62,44 @@ pub fn Holder.cut(self) -> Cut { @grid.cut }
 
 // Carries on from a frame that another holder chose, and so rounds as that one did.
 pub fn Holder.follow(edit self, other: Frame) {
-  for band, clue in other.clues { @held[band].direction = clue.direction }
+  for band, clue in other.clues {
+    @held[band].direction = clue.direction
+    @held[band].diffuseness = clue.diffuseness()
+  }
 
   @grid = Grid { cut: other.footer.cut, age: settled_age }
 }
 
 // Above this diffuseness, no tone has half of a band's power, and nothing is held.
 const most_held: F32 = 0.69
+
+// These are factors of the ratio of wash to direct sound. A tone's energy in one frame depends on
+// its phase, and can change sevenfold in the next. So it takes a larger change than that to show
+// that there's a new sound, or a far one that lasts for two frames.
+const most_wavering: F32 = 10.0
+const far: F32 = 3.0
+const wash_slack: F32 = 1.45
+
+inline fn Held.take_diffuseness(edit self, measured: F32) {
+  is_far = within_factor(measured, @average, far) != measured
+  is_new = (is_far and @was_far) or within_factor(measured, @average, most_wavering) != measured
+  if is_new or @average > most_held or measured == 0.0 {
+    (@average, @diffuseness, @was_far) = (measured, measured, false)
+    return
+  }
+
+  // It's the inverse that grows with a tone's energy, so that's what is averaged.
+  @average = 1.0 / (0.85 / @average + 0.15 / measured)
+  @diffuseness = within_factor(@diffuseness, @average, wash_slack)
+  @was_far = is_far
+}
+
+// Returns the nearest diffuseness to a wanted one that's within a factor of another.
+inline fn within_factor(wanted: F32, other: F32, factor: F32) -> F32 {
+  least = other / (other + factor * (1.0 - other))
+  most = factor * other / (factor * other + (1.0 - other))
+  min(max(wanted, least), most)
+}
 
 // In radians. It's within what README.md's table of degrees has to spare.
 const lone_slack: F32 = 0.003
