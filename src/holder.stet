@@ -29,9 +29,9 @@ pub fn Holder.hold(
   allowance: Allowance,
 ) -> Estimates {
   can_be_coarse = clues.most_cut(allowance) > 0
-  var loudest = 0
+  var loudest = 0  // By its direct sound.
   for band, estimate in estimates {
-    if levels[band] > levels[loudest] { loudest = band }
+    if estimate.intensity.length() > estimates[loudest].intensity.length() { loudest = band }
     @held[band].take_diffuseness(estimate.diffuseness)
     @held[band].take_direction(estimate.intensity.unit(), can_be_coarse)
   }

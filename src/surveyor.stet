@@ -7,7 +7,12 @@ import ./mdct { Block }
 import ./sums { Sums, sum_bins }
 
 // A band's sums, keeping apart the two bins that a border can pass.
-data Parts { first: Sums = Sums {}, middle: Sums = Sums {}, last: Sums = Sums {} }
+data Parts {
+  first: Sums = Sums {},
+  middle: Sums = Sums {},
+  last: Sums = Sums {},
+  ends: [F32; 2] = [0.0; 2],  // The energies of the middle's own first and last bins.
+}
 
 pub type Survey { parts: [Parts; band_count] = [Parts {}; band_count] }
 
@@ -19,6 +24,10 @@ pub inline fn Survey.new(spectrum: Block) -> Survey {
       first: sum_bins(spectrum[start..start + 1]),
       middle: sum_bins(spectrum[start + 1..end - 1]),
       last: sum_bins(spectrum[end - 1..end]),
+      ends: [
+        sum_bins(spectrum[start + 1..start + 2]).energy,
+        sum_bins(spectrum[end - 2..end - 1]).energy,
+      ],
     }
   }
 
@@ -54,6 +63,7 @@ pub simd fn Surveyor.choose(edit self, survey: Survey, last: Borders) -> Borders
     past.first = now.first.plus(past.first, weight)
     past.middle = now.middle.plus(past.middle, weight)
     past.last = now.last.plus(past.last, weight)
+    for k in 0..2 { past.ends[k] = now.ends[k] + weight * past.ends[k] }
   }
 
   var chosen = last
@@ -63,6 +73,8 @@ pub simd fn Surveyor.choose(edit self, survey: Survey, last: Borders) -> Borders
       below: @past.parts[band - 1].last,
       above: @past.parts[band].first,
       upper: @past.within(band, 2, chosen.above(band)),
+      next_below: @past.parts[band - 1].ends[1],
+      next_above: @past.parts[band].ends[0],
       bin_count: bands.bins(band).1 - bands.bins(band - 1).0,
     }.best_shift(last.below(band))
   }
@@ -70,8 +82,17 @@ pub simd fn Surveyor.choose(edit self, survey: Survey, last: Borders) -> Borders
   chosen
 }
 
-// The bin on each side of an edge, and the rest of the two bands.
-data Choice { lower: Sums, below: Sums, above: Sums, upper: Sums, bin_count: Int }
+// The bin on each side of an edge, the rest of the two bands, and the energies of the next bins
+// out.
+data Choice {
+  lower: Sums,
+  below: Sums,
+  above: Sums,
+  upper: Sums,
+  next_below: F32,
+  next_above: F32,
+  bin_count: Int,
+}
 
 inline fn Choice.best_shift(self, last: Shift) -> Shift {
   (whole_lower, whole_upper) = (@lower.plus(@below), @upper.plus(@above))
@@ -100,9 +121,22 @@ inline fn Choice.best_shift(self, last: Shift) -> Shift {
 
 // Returns the shift that puts a tone on the edge wholly in one band, or 0 if none stands out there.
 inline fn Choice.clear_of_tone(self, energy: F32, last: Shift) -> Shift {
+  on_edge = @below.energy + @above.energy
   least_share = (0.15 + 2.4 / F32(@bin_count)) * if last == 0 { 1.0 } else { 0.7 }
-  if @below.energy + @above.energy <= least_share * energy { return 0 }
-  if last.abs() == 2 { last } else if @below.energy > @above.energy { 2 } else { -2 }
+  if on_edge <= least_share * energy { return 0 }
+  if last.abs() != 2 {
+    return if @below.energy > @above.energy { 2 } else { -2 }
+  }
+
+  // A tone right on the edge is in each bin by turns, and either way will do. So the border only
+  // changes sides if the tone clearly reaches past it.
+  (past_it, opposite) = if last == 2 {
+    (@next_above, @next_below)
+  } else {
+    (@next_below, @next_above)
+  }
+
+  if past_it > max(3.0 * opposite, 0.03 * on_edge) { -last } else { last }
 }
 
 // Returns the sound's direction, times the share of it that's direct.

@@ -430,6 +430,18 @@ test "a steady tone holds its level in each ear, in any wash that leaves it half
   expect_level_held(hertz, over, F64(azimuth), seed)
 }
 
+// A long search found these. In most, the border was moved the wrong way, and stayed in the tone.
+test "a tone beside an edge holds its level in each ear" {
+  (hertz, over, azimuth, seed) = each(
+    (18_019.7, 10, 77.0, 539),
+    (18_018.6, 17, 69.0, 1_371),
+    (17_974.8, 10, 77.0, 1_737),
+    (568.5, 26, 84.0, 1_961),
+  )
+
+  expect_level_held(hertz, over, azimuth, seed)
+}
+
 // In the middle of a bin, a tone's energy differs most from one frame to the next.
 test "a high tone in the middle of a bin holds its level in each ear" {
   expect_level_held(each(6_434.0, 15_013.0), each(3, 7, 11, 18), 60.0, 0)
