@@ -1,8 +1,5 @@
 # Notes
 
-## Open questions about the spec
-- **Is silence dithered in 16 bits?** We take no. The ticket for 16-bit buffers dithers every sample, but the spec says that silence decodes to exact zeros, and rule 3 outranks it. So a pair that `play` gives as two exact zeros stays zeros, and the hiss stops in a silence. An ear that's silent while the other has sound is dithered.
-
 ## Rules that must always hold
 1. Every frame fits its bit allowance.
 2. A more diffuse band never gets a finer direction than a sharper one in the same frame.
@@ -31,7 +28,7 @@
 - An allowance is rounded down to whole bytes, and every frame is padded to that size, even a silent one.
 - Directions take at most a quarter of a frame. If they'd need more, all of them get coarser together. While a lone source is the loudest sound, they stay that coarse, apart from getting finer once, 16 frames later. The most diffuse bands store no direction.
 - What there are no bits for is played as noise of about the right level, starting with the highest bands.
-- Below 6 kHz, a sound that's mostly direct has its width as a difference of phase between the ears, which sways about once a second. It's a little narrower than the input, and has no width below 23 Hz.
+- Below 6 kHz, a sound that's mostly direct has its width as a difference of phase between the ears, which sways every 0.7 seconds. It's a little narrower than the input, and has no width below 23 Hz.
 - A click that has no direction can have a faint echo up to 21 ms before it, even at the largest allowance.
 - A new head angle fades in over the next whole frame, so a turn is complete within 2,048 samples.
 - A band has one direction, so two sounds that share a band are heard as one wider sound. The border between two bands moves by up to 23 Hz, to part two sounds or to clear a tone.
