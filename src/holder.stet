@@ -5,10 +5,11 @@
 // some slack, like a loose gear: it only moves when what's measured is further from it than that.
 
 import ./analysis { Estimate, Estimates }
-import ./bands { Levels, band_count }
+import ./bands { band_count }
 import ./clues { Allowance, Clues, Cut }
 import ./directions { Vector, nowhere }
 import ./frame { Frame }
+import ./pulses { Spectrum }
 
 data Held {
   direction: Vector = nowhere,
@@ -21,17 +22,17 @@ pub type Holder { held: [Held; band_count] = [Held {}; band_count], grid: Grid =
 
 pub fn Holder.new() -> Holder { Holder {} }
 
-// Takes the next frame's estimates, and returns those to store.
+// Takes the next frame's estimates and spectrum, and returns the estimates to store.
 pub fn Holder.hold(
   edit self,
   take estimates: Estimates,
-  levels: Levels,
+  pressure: Spectrum,
   allowance: Allowance,
 ) -> Estimates {
   can_be_coarse = clues.most_cut(allowance) > 0
-  var loudest = 0  // By its direct sound.
+  var loudest = 0, most: F32 = 0.0  // The band with the most direct sound, and how much it has.
   for band, estimate in estimates {
-    if estimate.intensity.length() > estimates[loudest].intensity.length() { loudest = band }
+    if estimate.intensity.length() > most { (loudest, most) = (band, estimate.intensity.length()) }
     @held[band].take_diffuseness(estimate.diffuseness)
     @held[band].take_direction(estimate.intensity.unit(), can_be_coarse)
   }
@@ -48,7 +49,7 @@ pub fn Holder.hold(
   }
 
   if not can_be_coarse { return estimates }
-  var chosen = clues.choose(estimates, levels, allowance)
+  var chosen = clues.choose(estimates, bands.measure_levels(pressure), allowance)
   if chosen[loudest].spread == 0 { @grid.fit(chosen, allowance) } else { @grid = Grid {} }
 
   // The frame may store these on a finer grid, from which the player rounds them back again.

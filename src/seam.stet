@@ -13,7 +13,6 @@
 
 import math { pi }
 import ./analysis { Analyzer }
-import ./bands
 import ./container
 import ./encoder { Layout, Options }
 import ./footer { Footer }
@@ -96,14 +95,14 @@ fn write_patches(joined: [F32], own: [u8], region: Loop, options: Options, edit 
     for bin in 0..frame_size { pressure[bin] = spectra[bin][0] }
 
     // Where a choice is close, a patch makes it as its own frame did, so nothing moves after them.
-    if index >= first_patched {
+    // Such choices last, and a frame is slow to read, so only some are looked at.
+    if index >= first_patched and (index - first_patched) % 8 == 0 {
       patched = frame_at(own, index, options)
       analyzer.borders = patched.footer.borders
       holder.follow(patched)
     }
 
-    levels = bands.measure_levels(pressure)
-    estimates = holder.hold(analyzer.estimate(spectra), levels, options.allowance)
+    estimates = holder.hold(analyzer.estimate(spectra), pressure, options.allowance)
     if index < first_patched { continue }
     ending = Footer { cut: holder.cut(), borders: analyzer.borders }
     frame.write_patch(pressure, estimates, options.allowance, edit out, ending)

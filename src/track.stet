@@ -1,7 +1,6 @@
 // A recording that's being written, one block of samples at a time.
 
 import ./analysis { Analyzer }
-import ./bands
 import ./clues { Allowance }
 import ./container { Header, has_silent_frame }
 import ./footer { Footer }
@@ -55,7 +54,7 @@ pub fn Track.add(edit self, block: Block) {
   @earlier = block
 
   for bin in 0..frame_size { pressure[bin] = spectra[bin][0] }
-  estimates = @holder.hold(@analyzer.estimate(spectra), bands.measure_levels(pressure), @allowance)
+  estimates = @holder.hold(@analyzer.estimate(spectra), pressure, @allowance)
   ending = Footer { cut: @holder.cut(), borders: @analyzer.borders }
   frame.write(pressure, estimates, @allowance, edit @out, ending)
   @was_silent = proof_only(@was_silent + [mdct.is_silent(block)])
