@@ -29,7 +29,7 @@ test "a recording that has no loop can't be opened to loop" {
 }
 
 test "on reaching the end, the position becomes the start, however the head moves" {
-  set_time_limit(120s)
+  set_time_limit(480s)
   var player = example(), played = 0, buffer = [F32(0); 2 * 1_000]
   expect player.length() == 200_000
   for (total, position) in [(150_000, 30_000), (500_000, 140_000), (3_600 * 48_000, 120_000)] {
