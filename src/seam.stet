@@ -3,7 +3,7 @@
 //
 //   frames     from the fade until just past the join, as loops.stet says
 //   128 bytes  the bins that hold a steady tone at the join
-//   patches    new clues for the recording's own frames, from the splice on
+//   patches    new clues and footers for the recording's own frames, from the splice on
 //
 // A player finds other tones by itself. It can't compare the frames on the two sides of a join,
 // since they begin at different samples.

@@ -82,8 +82,7 @@ pub simd fn Surveyor.choose(edit self, survey: Survey, last: Borders) -> Borders
   chosen
 }
 
-// The bin on each side of an edge, the rest of the two bands, and the energies of the next bins
-// out.
+// The bin on each side of an edge, the rest of each band, and the energies of the next bins out.
 data Choice {
   lower: Sums,
   below: Sums,
@@ -121,6 +120,7 @@ inline fn Choice.best_shift(self, last: Shift) -> Shift {
 
 // Returns the shift that puts a tone on the edge wholly in one band, or 0 if none stands out there.
 inline fn Choice.clear_of_tone(self, energy: F32, last: Shift) -> Shift {
+  // Even wash would put a share of 2 / bin_count there. It takes less to keep a border moved.
   on_edge = @below.energy + @above.energy
   least_share = (0.15 + 2.4 / F32(@bin_count)) * if last == 0 { 1.0 } else { 0.7 }
   if on_edge <= least_share * energy { return 0 }
