@@ -1,5 +1,5 @@
-import dirac { Allowance, Encoder, Layout, Options }
-import ./scenes { noise, place }
+import dirac { Allowance, Encoder, Layout, Options, Player }
+import ./scenes { noise, place, play_rest, play_rest_i16, wash }
 
 type Length = Int where 0 <= it <= 2_500
 
@@ -28,4 +28,16 @@ test "a piece with a bad sample is refused whole" {
   samples[5_000] = each(F32.nan(), F32.infinity(), 16.001, -32_768.0)
   expect encoder.push(samples) fails :out_of_range(5_000)
   expect encoder.finish() == dirac.encode([], 48_000)
+}
+
+test "the sample rate is saved, and changes nothing else" {
+  (slow, fast) = (dirac.encode(wash(3_000), 44_100), dirac.encode(wash(3_000), 96_000))
+  expect slow.size == 1_046 and fast.size == 1_046
+
+  // The sample rate is in bytes 6 to 9, and the checksum is in the last four.
+  expect slow[..6] == fast[..6] and slow[10..1_042] == fast[10..1_042]
+
+  (one, other) = (Player.open(slow), Player.open(fast))
+  expect one.sample_rate() == 44_100 and other.sample_rate() == 96_000
+  expect play_rest(one) == play_rest(other) and play_rest_i16(one) == play_rest_i16(other)
 }

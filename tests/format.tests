@@ -116,3 +116,16 @@ test "a sample rate of zero is refused" {
   recording.store_le32(6, 0)
   expect Player.open(recording) fails :bad_header
 }
+
+fn relabeled(recording: [u8], label: Str) -> List<u8> {
+  var bytes = concat([label, recording[4..recording.size - 4]])
+  bytes.put_le32(crc.crc32c(0, bytes))
+  bytes
+}
+
+test "a recording that's labeled as another version is refused, whatever the checksum says" {
+  plain = dirac.encode(wash(3_000), 48_000)
+  expect Player.open(relabeled(plain, "DIR3")) fails :not_a_recording
+  expect Player.open(relabeled(plain, "DIR2")) fails :wrong_size
+  expect Player.open(relabeled(dirac.encode_loop(wash(50_000), 48_000), "DIR1")) fails :wrong_size
+}

@@ -2,8 +2,8 @@
 
 import dirac { Head, Loop, LoopOptions, Options, Player }
 import ./scenes {
-  decibels, difference, ears, mix, noise, normal_wash, open, open_looping, place, play, play_rest,
-  tone, unroll,
+  decibels, difference, ears, mix, noise, normal_wash, open, open_looping, place, play, play_i16,
+  play_rest, tone, unroll, wash,
 }
 
 fn example() -> Player {
@@ -40,6 +40,19 @@ test "on reaching the end, the position becomes the start, however the head move
 
     expect player.position == position
   }
+}
+
+// The last two are at the join and at the splice.
+test "playing into an empty buffer changes nothing" {
+  var player = open_looping(wash(60_000), LoopOptions { start: 5_000, end: 55_000, fade: 2_000 })
+  _ = play(edit player, each(0, 1_024, 55_000, 57_168))
+  var undisturbed = copy player, floats = List<F32>(), whole = List<i16>()
+
+  expect player.play(Head { yaw: 2.0 }, edit floats) == 0
+  expect player.position == undisturbed.position
+  expect player.play_i16(Head { yaw: 2.0 }, edit whole) == 0
+  expect player.position == undisturbed.position
+  expect play_i16(edit player, 5_000) == play_i16(edit undisturbed, 5_000)
 }
 
 test "a seek before the end keeps it looping" {

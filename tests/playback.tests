@@ -1,5 +1,7 @@
 import dirac { Allowance, Head, Options, Player }
-import ./scenes { correlation, decibels, difference, ears, noise, open, place, play_rest, wash }
+import ./scenes {
+  correlation, decibels, difference, ears, noise, open, place, play_rest, play_rest_i16, sine, wash,
+}
 
 type Length = Int where 0 <= it <= 2_500
 
@@ -43,6 +45,12 @@ test "the size of the caller's buffer makes no difference" {
 test "silence decodes to exact zeros" (length: Length, allowance: Allowance, head: Head) {
   silence = List.filled(4 * length, F32(0))
   expect play_rest(open(silence, Options { allowance }), head).all(sample => sample.bits() == 0)
+}
+
+test "a sound that has no pressure is silence" {
+  player = open(sine(10_000, 440.0, 0.5).flat_map(sample => [0.0, sample, sample, sample]))
+  expect play_rest(player, Head { yaw: 1.0 }).all(sample => sample.bits() == 0)
+  expect play_rest_i16(player, Head { yaw: 1.0 }).all(sample => sample == 0)
 }
 
 test "a gap is exact zeros, apart from two frames at each end" {

@@ -129,6 +129,16 @@ pub fn play(edit player: Player, pairs: Size, head: Head = Head {}) -> List<F32>
   out
 }
 
+pub fn play_i16(edit player: Player, pairs: Size, head: Head = Head {}) -> List<i16> {
+  var out = List.filled(2 * pairs, i16(99))
+  expect player.play_i16(head, edit out) == pairs
+  out
+}
+
+pub fn play_rest_i16(take player: Player, head: Head = Head {}) -> List<i16> {
+  play_i16(edit player, player.length() - player.position, head)
+}
+
 pub fn ears(stereo: [F32]) -> (List<F32>, List<F32>) {
   pairs = stereo.size / 2
   (List.filled_by(pairs, i => stereo[2 * i]), List.filled_by(pairs, i => stereo[2 * i + 1]))

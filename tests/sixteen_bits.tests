@@ -5,24 +5,15 @@ import math { tau }
 import random
 import sim
 import tasks
-import ./scenes { noise, open, open_looping, place, play, play_rest, tone, wash }
+import ./scenes {
+  noise, open, open_looping, place, play, play_i16, play_rest, play_rest_i16, sine, tone, wash,
+}
 
 const step = 1.0 / 32_768.0
 
 // Two seconds of 1,000 Hz, straight ahead.
 fn open_tone(amplitude: F64) -> Player {
   open(place(tone(96_000, 1_000.0).map(sample => sample * F32(2.0 * amplitude)), 0.0))
-}
-
-// Plays exactly this many pairs.
-fn play_i16(edit player: Player, pairs: Size, head: Head = Head {}) -> List<i16> {
-  var out = List.filled(2 * pairs, i16(99))
-  expect player.play_i16(head, edit out) == pairs
-  out
-}
-
-fn play_rest_i16(take player: Player, head: Head = Head {}) -> List<i16> {
-  play_i16(edit player, player.length() - player.position, head)
 }
 
 // Plays this many pairs, and returns each sample's error.
@@ -193,6 +184,16 @@ test "silence is exact zeros, and so is a gap" {
   stereo = play_rest_i16(open(wash(1_500) + gap + wash(500)), Head { yaw: 1.0 })
   expect stereo[2 * (1_500 + 2_047)..2 * (7_500 - 2_047)].all(sample => sample == 0)
   expect stereo[2 * 7_500..].any(sample => sample > 3_000)
+}
+
+test "an ear that's silent while the other has sound gets only the dither" {
+  sound = sine(48_000, 1_000.0, 0.5)
+  player = open(sound.flat_map(sample => [sample, sample, 0.0, 0.0]))
+  expect one_ear(play_rest(player), 1).all(sample => sample == 0.0)
+
+  right = one_ear(play_rest_i16(player), 1)
+  expect right.all(sample => -1 <= sample <= 1)
+  expect 0.24 <= F64(right.count(sample => sample != 0)) / 48_000.0 <= 0.26
 }
 
 test "silence that spans a loop's join is exact zeros" {
