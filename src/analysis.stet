@@ -30,10 +30,13 @@ data History {
 pub type Analyzer {
   histories: [History; band_count] = [History {}; band_count],
   surveyor: Surveyor = Surveyor(),
-  pub borders: Borders = Borders {},  // Those of the last frame.
+  pub readonly borders: Borders = Borders {},  // Those of the last frame.
 }
 
 pub fn Analyzer.new() -> Analyzer { Analyzer {} }
+
+// Carries on as if the last frame had these borders.
+pub fn Analyzer.follow(edit self, borders: Borders) { @borders = borders }
 
 // Takes the next frame's spectrum, in AmbiX's order: pressure, left, up and front. It also chooses
 // the borders between the bands.

@@ -12,15 +12,12 @@
 // still point toward the intro. The patches point where they would after the loop's end.
 
 import math { pi }
-import ./analysis { Analyzer }
 import ./container
+import ./drafter { Drafter }
 import ./encoder { Layout, Options }
-import ./footer { Footer }
 import ./frame { Frame }
-import ./holder { Holder }
 import ./loops { Loop, tone_reach }
 import ./mdct { Block, frame_size }
-import ./pulses
 import ./tones { Signs }
 import ./track { Track }
 
@@ -83,29 +80,21 @@ fn write_patches(joined: [F32], own: [u8], region: Loop, options: Options, edit 
   // These frames are numbered as the recording's own are, so the first ones may be negative.
   origin = region.start - region.fade - margin
   first_patched = region.first_rejoined_frame()
-  var analyzer = Analyzer(), holder = Holder(), earlier = mdct.silent_block
+  var drafter = Drafter()
   for index in origin.ceil_div(frame_size)..first_patched + loops.patch_count(options.allowance) {
     invariant out.size
       == old out.size + max(index - first_patched, 0) * frame.patch_size(options.allowance)
 
-    later = block_at(joined, index * frame_size - origin, options.layout)
-    var spectra = mdct.silent_block, pressure = pulses.silent_spectrum
-    mdct.forward(earlier, later, edit spectra)
-    earlier = later
-    for bin in 0..frame_size { pressure[bin] = spectra[bin][0] }
-
     // Where a choice is close, a patch makes it as its own frame did, so nothing moves after them.
     // Such choices last, and a frame is slow to read, so only some are looked at.
     if index >= first_patched and (index - first_patched) % 8 == 0 {
-      patched = frame_at(own, index, options)
-      analyzer.borders = patched.footer.borders
-      holder.follow(patched)
+      drafter.follow(frame_at(own, index, options))
     }
 
-    estimates = holder.hold(analyzer.estimate(spectra), pressure, options.allowance)
+    block = block_at(joined, index * frame_size - origin, options.layout)
+    draft = drafter.draft(block, options.allowance)
     if index < first_patched { continue }
-    ending = Footer { cut: holder.cut(), borders: analyzer.borders }
-    frame.write_patch(pressure, estimates, options.allowance, edit out, ending)
+    frame.write_patch(draft.pressure, draft.estimates, options.allowance, edit out, draft.ending)
   }
 }
 

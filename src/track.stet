@@ -1,24 +1,19 @@
 // A recording that's being written, one block of samples at a time.
 
-import ./analysis { Analyzer }
 import ./clues { Allowance }
 import ./container { Header, has_silent_frame }
-import ./footer { Footer }
+import ./drafter { Drafter }
 import ./frame { Frame }
-import ./holder { Holder }
-import ./mdct { Block, frame_size }
-import ./pulses
+import ./mdct { Block }
 
 pub type Track {
   pub readonly allowance: Allowance,
-  analyzer: Analyzer,
-  holder: Holder,
-  earlier: Block,
+  drafter: Drafter,
   out: List<u8>,
   pub readonly was_silent: ProofOnly<List<Bool>>,  // For each block so far.
 }
   claim @out.size == container.header_size + @was_silent.size * frame.byte_size(@allowance)
-  claim if @was_silent.last() else true { mdct.is_silent(@earlier) }
+  claim if @was_silent.last() else true { mdct.is_silent(@drafter.earlier) }
   claim has_silent_frames(@out, @allowance, @was_silent)
 
 // A frame covers its own block and the one before, and is silent if they both are.
@@ -35,9 +30,7 @@ pub fn Track.new(allowance: Allowance) -> Track {
 
   Track {
     allowance,
-    analyzer: Analyzer(),
-    holder: Holder(),
-    earlier: mdct.silent_block,
+    drafter: Drafter(),
     out: List.filled(container.header_size, u8(0)),
     was_silent: proof_only([]),
   }
@@ -49,22 +42,13 @@ pub fn Track.add(edit self, block: Block) {
   claim @out.starts_with(old @out)
   claim before frame.write(_, _, allowance, _, _) { allowance == old @allowance }
 
-  var spectra = mdct.silent_block, pressure = pulses.silent_spectrum
-  mdct.forward(@earlier, block, edit spectra)
-  @earlier = block
-
-  for bin in 0..frame_size { pressure[bin] = spectra[bin][0] }
-  estimates = @holder.hold(@analyzer.estimate(spectra), pressure, @allowance)
-  ending = Footer { cut: @holder.cut(), borders: @analyzer.borders }
-  frame.write(pressure, estimates, @allowance, edit @out, ending)
+  draft = @drafter.draft(block, @allowance)
+  frame.write(draft.pressure, draft.estimates, @allowance, edit @out, draft.ending)
   @was_silent = proof_only(@was_silent + [mdct.is_silent(block)])
 }
 
 // Carries on from a frame of another track. Where a choice is close, it then goes the same way.
-pub fn Track.follow(edit self, other: Frame) {
-  @analyzer.borders = other.footer.borders
-  @holder.follow(other)
-}
+pub fn Track.follow(edit self, other: Frame) { @drafter.follow(other) }
 
 // Returns the frames that have been written.
 pub fn Track.frames(self) -> [u8] {
