@@ -7,6 +7,7 @@ import ./src/bands { Levels, band_count }
 import ./src/clues { Clues, Cut }
 import ./src/container { Header }
 import ./src/encoder { header_of, is_silent_during, samples_of }
+import ./src/footer { Footer }
 import ./src/frame { Frame }
 import ./src/loop_encoder { plain_header_of, wanted_by }
 import ./src/player { is_looping, is_playing, rounds_left }
@@ -37,10 +38,11 @@ pub fn finish_and_loop(take filled: LoopEncoder) -> Player {
   Player.open_looping(filled.finish())
 }
 
-// Writes a frame after any others, and reads it as the player does.
+// Writes a frame with any footer after any other frames, and reads it as the player does.
 pub fn write_and_read(
   spectrum: Spectrum,
   estimates: Estimates,
+  ending: Footer,
   allowance: Allowance,
   take out: List<u8>,
 ) -> Frame {
@@ -61,7 +63,7 @@ pub fn write_and_read(
   }
 
   start = out.size
-  frame.write(spectrum, estimates, allowance, edit out)
+  frame.write(spectrum, estimates, ending, allowance, edit out)
   frame.read(out[start..], allowance)
 }
 
@@ -95,10 +97,12 @@ pub fn choose_and_coarsen(
   chosen
 }
 
-// A frame that's patched is played with the clues that the encoder chose for the patch.
+// A frame that's patched is played with the clues that the encoder chose for the patch, whatever
+// footer follows them.
 pub fn patch_and_read(
   spectrum: Spectrum,
   estimates: Estimates,
+  ending: Footer,
   allowance: Allowance,
   take patched: Frame,
   take out: List<u8>,
@@ -109,7 +113,7 @@ pub fn patch_and_read(
   claim every band in 0..band_count { result.clues[band].is_stored_form_of(chosen[band]) }
 
   start = out.size
-  frame.write_patch(spectrum, estimates, allowance, edit out)
+  frame.write_patch(spectrum, estimates, ending, allowance, edit out)
   patched.apply_patch(out[start..], allowance)
   patched
 }

@@ -32,9 +32,9 @@ pub spec fn holds_silence(bytes: [u8]) -> Bool {
 pub fn write(
   spectrum: Spectrum,
   estimates: Estimates,
+  ending: Footer,
   allowance: Allowance,
   edit out: List<u8>,
-  ending: Footer = Footer {},
 ) {
   spec measured = bands.measure_levels(spectrum)
 
@@ -114,9 +114,9 @@ pub fn patch_size(allowance: Allowance) -> Size { clues.max_bits(allowance).ceil
 pub fn write_patch(
   spectrum: Spectrum,
   estimates: Estimates,
+  ending: Footer,
   allowance: Allowance,
   edit out: List<u8>,
-  ending: Footer = Footer {},
 ) {
   spec measured = bands.measure_levels(spectrum)
 

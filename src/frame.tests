@@ -23,7 +23,7 @@ fn hardest_spectrum() -> Spectrum {
 test "the hardest frame fits, and keeps its levels and directions" {
   allowance = each(512, 519, 520, 1_365, 16_384)
   var out: List<u8> = [7]
-  write(hardest_spectrum(), all_sharp, allowance, edit out)
+  write(hardest_spectrum(), all_sharp, Footer {}, allowance, edit out)
   expect out[0] == 7 and allowance - 8 < 8 * (out.size - 1) <= allowance
 
   frame = read(out[1..], allowance)
@@ -36,11 +36,11 @@ test "a footer reads back after the hardest frame, and after its patch if there'
   allowance: Allowance,
 ) {
   var out = List<u8>(), patch = List<u8>()
-  write(hardest_spectrum(), all_sharp, allowance, edit out, ending)
+  write(hardest_spectrum(), all_sharp, ending, allowance, edit out)
   var frame = read(out, allowance)
   expect frame.footer == ending
 
-  write_patch(hardest_spectrum(), all_sharp, 2_048, edit patch, ending)
+  write_patch(hardest_spectrum(), all_sharp, ending, 2_048, edit patch)
   frame.footer = Footer {}
   frame.apply_patch(patch, 2_048)
   expect frame.footer == ending
@@ -49,10 +49,9 @@ test "a footer reads back after the hardest frame, and after its patch if there'
 test "the longest footer fits the smallest frame, and a patch that has no room leaves it there" {
   longest = Footer { borders: Borders { shifts: [2; band_count - 1] } }
   var out = List<u8>(), patch = List<u8>()
-  write(hardest_spectrum(), all_sharp, 512, edit out, longest)
-  write_patch(hardest_spectrum(), all_sharp, 512, edit patch, Footer {
-    borders: Borders { shifts: [1; band_count - 1] },
-  })
+  write(hardest_spectrum(), all_sharp, longest, 512, edit out)
+  other = Footer { borders: Borders { shifts: [1; band_count - 1] } }
+  write_patch(hardest_spectrum(), all_sharp, other, 512, edit patch)
 
   var frame = read(out, 512)
   frame.apply_patch(patch, 512)
@@ -61,7 +60,7 @@ test "the longest footer fits the smallest frame, and a patch that has no room l
 
 test "a silent frame reads back as silent" {
   var out = List<u8>()
-  write(pulses.silent_spectrum, all_sharp, 512, edit out)
+  write(pulses.silent_spectrum, all_sharp, Footer {}, 512, edit out)
   expect read(out, 512).is_silent() and read(out, 512).spectrum == pulses.silent_spectrum
 }
 
@@ -75,7 +74,7 @@ test "any bytes read as a finite spectrum" (bytes: List<u8>, seed: u32, allowanc
 test "a frame's pulses have the signs of its spectrum" {
   (spectrum, allowance) = (hardest_spectrum(), each(512, 2_048, 16_384))
   var out = List<u8>()
-  write(spectrum, all_sharp, allowance, edit out)
+  write(spectrum, all_sharp, Footer {}, allowance, edit out)
 
   (counts, decoded) = (read_pulses(out, allowance), read(out, allowance).spectrum)
   expect counts.any(count => count > 0.0) and counts.any(count => count < 0.0)

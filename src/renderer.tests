@@ -1,6 +1,7 @@
 import random
 import ./analysis { Estimate }
 import ./bands { band_count }
+import ./footer { Footer }
 import ./pulses
 
 const left = Vector { front: 0.0, left: 1.0, up: 0.0 }
@@ -12,6 +13,7 @@ fn wash_frame(size: F64) -> Frame {
   frame.write(
     spectrum,
     [Estimate { intensity: left, diffuseness: 1.0 }; band_count],
+    Footer {},
     2_048,
     edit bytes,
   )

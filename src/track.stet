@@ -40,10 +40,10 @@ pub fn Track.new(allowance: Allowance) -> Track {
 pub fn Track.add(edit self, block: Block) {
   claim @was_silent == old @was_silent + [mdct.is_silent(block)] and @allowance == old @allowance
   claim @out.starts_with(old @out)
-  claim before frame.write(_, _, allowance, _, _) { allowance == old @allowance }
+  claim before frame.write(_, _, _, allowance, _) { allowance == old @allowance }
 
   draft = @drafter.draft(block, @allowance)
-  frame.write(draft.pressure, draft.estimates, @allowance, edit @out, draft.ending)
+  frame.write(draft.pressure, draft.estimates, draft.ending, @allowance, edit @out)
   @was_silent = proof_only(@was_silent + [mdct.is_silent(block)])
 }
 
