@@ -2,9 +2,8 @@
 // package's users can't import it.
 
 import ./dirac { Allowance, Encoder, Head, LoopEncoder, Options, Player, SampleRate }
-import ./src/analysis { Estimates }
 import ./src/bands { Levels, band_count }
-import ./src/clues { Clues, Cut }
+import ./src/clues { Clues, Cut, Placements }
 import ./src/container { Header }
 import ./src/encoder { header_of, is_silent_during, samples_of }
 import ./src/footer { Footer }
@@ -41,58 +40,58 @@ pub fn finish_and_loop(take filled: LoopEncoder) -> Player {
 // Writes a frame with any footer after any other frames, and reads it as the player does.
 pub fn write_and_read(
   spectrum: Spectrum,
-  estimates: Estimates,
+  placements: Placements,
   ending: Footer,
   allowance: Allowance,
   take out: List<u8>,
 ) -> Frame {
   spec levels = bands.measure_levels(spectrum)
-  spec chosen = clues.choose(estimates, levels, allowance)
+  spec chosen = clues.choose(placements, levels, allowance)
 
   // The player finds the levels, spreads, precisions and directions that the encoder chose.
   claim result.levels == levels
   claim every band in 0..band_count { result.clues[band].is_stored_form_of(chosen[band]) }
 
-  // So a band that was measured as more diffuse is never played with a finer direction.
+  // So a band that was held to be more diffuse is never played with a finer direction.
   claim every a in 0..band_count {
     every b in 0..band_count {
-      if result.levels[b] > 0 and estimates[a].diffuseness >= estimates[b].diffuseness {
+      if result.levels[b] > 0 and placements[a].diffuseness >= placements[b].diffuseness {
         result.clues[a].precision <= result.clues[b].precision
       }
     }
   }
 
   start = out.size
-  frame.write(spectrum, estimates, ending, allowance, edit out)
+  frame.write(spectrum, placements, ending, allowance, edit out)
   frame.read(out[start..], allowance)
 }
 
 // A footer can make a frame's directions coarser. Whatever it says, the rules for them still hold.
 pub fn choose_and_coarsen(
-  estimates: Estimates,
+  placements: Placements,
   levels: Levels,
   allowance: Allowance,
   cut: Cut,
 ) -> Clues {
   claim every a in 0..band_count {
     every b in 0..band_count {
-      if levels[b] > 0 and estimates[a].diffuseness >= estimates[b].diffuseness {
+      if levels[b] > 0 and placements[a].diffuseness >= placements[b].diffuseness {
         result[a].precision <= result[b].precision
       }
     }
   }
 
   claim every band in 0..band_count {
-    if levels[band] > 0 and estimates[band].diffuseness <= 0.5 { result[band].precision > 0 }
+    if levels[band] > 0 and placements[band].diffuseness <= 0.5 { result[band].precision > 0 }
   }
 
   claim every band in 0..band_count {
-    if levels[band] > 0 and estimates[band].diffuseness <= 0.01 {
+    if levels[band] > 0 and placements[band].diffuseness <= 0.01 {
       result[band].precision >= min(allowance / 84 - 3, 9)
     }
   }
 
-  var chosen = clues.choose(estimates, levels, allowance)
+  var chosen = clues.choose(placements, levels, allowance)
   clues.coarsen(edit chosen, cut, allowance)
   chosen
 }
@@ -101,19 +100,19 @@ pub fn choose_and_coarsen(
 // footer follows them.
 pub fn patch_and_read(
   spectrum: Spectrum,
-  estimates: Estimates,
+  placements: Placements,
   ending: Footer,
   allowance: Allowance,
   take patched: Frame,
   take out: List<u8>,
 ) -> Frame {
-  spec chosen = clues.choose(estimates, bands.measure_levels(spectrum), allowance)
+  spec chosen = clues.choose(placements, bands.measure_levels(spectrum), allowance)
 
   require patched.levels == bands.measure_levels(spectrum)
   claim every band in 0..band_count { result.clues[band].is_stored_form_of(chosen[band]) }
 
   start = out.size
-  frame.write_patch(spectrum, estimates, ending, allowance, edit out)
+  frame.write_patch(spectrum, placements, ending, allowance, edit out)
   patched.apply_patch(out[start..], allowance)
   patched
 }

@@ -3,7 +3,6 @@
 // A frame has the spreads first. The directions' precisions follow from those and the allowance, so
 // the player works them out as the encoder did, and they take no bits.
 
-import ./analysis { Estimates }
 import ./bands { Levels, band_count }
 import ./codes { Reader, Writer, bits_of, written }
 import ./directions { Precision, Vector, max_precision }
@@ -36,6 +35,11 @@ fn spread_of(diffuseness: F32) -> Spread {
     + Int(diffuseness >= 0.84)
 }
 
+// Where a band is to be heard, and how widely. The direction is a unit vector, or zero for none.
+pub data Placement { direction: Vector, diffuseness: F32 }
+pub type Placements = [Placement; band_count]
+
+// A placement as it's stored.
 pub data Clue { spread: Spread, precision: Precision, direction: Vector }
 pub type Clues = [Clue; band_count]
 
@@ -128,38 +132,38 @@ fn set_precisions(edit clues: Clues, allowance: Allowance) {
 }
 
 // Rounds each band's diffuseness, and chooses how precisely to store its direction.
-pub fn choose(estimates: Estimates, levels: Levels, allowance: Allowance) -> Clues {
+pub fn choose(placements: Placements, levels: Levels, allowance: Allowance) -> Clues {
   claim most_direction_bits(result) <= allowance / 4
   claim favors_sharp_bands(result)
   claim can_be_stored(result, levels, allowance)
 
   // However small the frame, a band that's mostly direct sound keeps its direction.
   claim every band in 0..band_count {
-    if levels[band] > 0 and estimates[band].diffuseness <= 0.5 { result[band].precision > 0 }
+    if levels[band] > 0 and placements[band].diffuseness <= 0.5 { result[band].precision > 0 }
   }
 
   // A lone source gets the finest grid that all the bands could have, at 4 * 21 bits of allowance
   // for each bit of a direction. README.md's table of angles rests on this.
   claim every band in 0..band_count {
-    if levels[band] > 0 and estimates[band].diffuseness <= 0.01 {
+    if levels[band] > 0 and placements[band].diffuseness <= 0.01 {
       result[band].precision >= min(allowance / 84 - 3, 9)
     }
   }
 
-  // The rule also holds for the diffuseness that was measured, before it was rounded.
+  // The rule also holds for the diffuseness as it was before it was rounded.
   claim every a in 0..band_count {
     every b in 0..band_count {
-      if levels[b] > 0 and estimates[a].diffuseness >= estimates[b].diffuseness {
+      if levels[b] > 0 and placements[a].diffuseness >= placements[b].diffuseness {
         result[a].precision <= result[b].precision
       }
     }
   }
 
   var clues = [no_clue; band_count]
-  for band, estimate in estimates {
+  for band, placement in placements {
     if levels[band] == 0 { continue }
-    clues[band].spread = spread_of(estimate.diffuseness)
-    clues[band].direction = estimate.intensity
+    clues[band].spread = spread_of(placement.diffuseness)
+    clues[band].direction = placement.direction
   }
 
   set_precisions(edit clues, allowance)

@@ -1,14 +1,12 @@
-import ./analysis { Estimate }
-
 type Percent = Int where 0 <= it <= 100
 
 const right = Vector { front: 0.0, left: -1.0, up: 0.0 }
 const all_audible: Levels = [60; band_count]
 
-fn estimates_of(percents: [Percent; band_count]) -> Estimates {
-  var estimates = [Estimate { intensity: right, diffuseness: 0.0 }; band_count]
-  for band, percent in percents { estimates[band].diffuseness = F32(percent) / 100.0 }
-  estimates
+fn placements_of(percents: [Percent; band_count]) -> Placements {
+  var placements = [Placement { direction: right, diffuseness: 0.0 }; band_count]
+  for band, percent in percents { placements[band].diffuseness = F32(percent) / 100.0 }
+  placements
 }
 
 test "each step rounds to itself" {
@@ -28,7 +26,7 @@ test "the player finds the clues that the encoder chose" (
   levels: Levels,
   allowance: Allowance,
 ) {
-  chosen = choose(estimates_of(percents), levels, allowance)
+  chosen = choose(placements_of(percents), levels, allowance)
   var writer = Writer.new()
   write(chosen, levels, edit writer)
   bytes = writer.finish()
@@ -43,13 +41,13 @@ test "the player finds the clues that the encoder chose" (
 test "with room to spare, each step of spread costs one of precision" {
   var percents: [Percent; band_count] = [0; band_count]
   percents[..8].copy_from([0, 4, 12, 25, 42, 60, 78, 100])
-  chosen = choose(estimates_of(percents), all_audible, 1_000)
+  chosen = choose(placements_of(percents), all_audible, 1_000)
   expect chosen[..8].map(clue => clue.precision) == [9, 8, 7, 6, 5, 4, 3, 0]
 }
 
 test "in the smallest frame, all the directions get coarser together" {
   var percents: [Percent; band_count] = [0; band_count]
   percents[..3].copy_from([100, 78, 4])
-  chosen = choose(estimates_of(percents), all_audible, 512)
+  chosen = choose(placements_of(percents), all_audible, 512)
   expect chosen[..4].map(clue => clue.precision) == [0, 1, 2, 3]
 }

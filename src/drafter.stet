@@ -3,15 +3,15 @@
 // A recording's own frames and a loop's patches are both drafted here. If their steps differed, a
 // sound would move at the loop's join.
 
-import ./analysis { Analyzer, Estimates }
-import ./clues { Allowance }
+import ./analysis { Analyzer }
+import ./clues { Allowance, Placements }
 import ./footer { Footer }
 import ./frame { Frame }
 import ./holder { Holder }
 import ./mdct { Block, frame_size }
 import ./pulses { Spectrum }
 
-pub data Draft { pressure: Spectrum, estimates: Estimates, ending: Footer }
+pub data Draft { pressure: Spectrum, placements: Placements, ending: Footer }
 
 pub type Drafter {
   analyzer: Analyzer = Analyzer(),
@@ -33,8 +33,8 @@ pub inline fn Drafter.draft(edit self, block: Block, allowance: Allowance) -> Dr
   @earlier = block
 
   for bin in 0..frame_size { pressure[bin] = spectra[bin][0] }
-  estimates = @holder.hold(@analyzer.estimate(spectra), pressure, allowance)
-  Draft { pressure, estimates, ending: Footer { cut: @holder.cut(), borders: @analyzer.borders } }
+  placements = @holder.hold(@analyzer.estimate(spectra), pressure, allowance)
+  Draft { pressure, placements, ending: Footer { cut: @holder.cut(), borders: @analyzer.borders } }
 }
 
 // Carries on from a frame that another drafter made. Where a choice is close, it then goes the same

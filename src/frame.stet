@@ -5,9 +5,8 @@
 // search.
 
 import crc
-import ./analysis { Estimates }
 import ./bands { Levels }
-import ./clues { Allowance, Clues }
+import ./clues { Allowance, Clues, Placements }
 import ./codes { Reader, Writer, bits_in, written }
 import ./footer { Footer }
 import ./mono
@@ -31,7 +30,7 @@ pub spec fn holds_silence(bytes: [u8]) -> Bool {
 // Appends a frame with the given pressure spectrum.
 pub fn write(
   spectrum: Spectrum,
-  estimates: Estimates,
+  placements: Placements,
   ending: Footer,
   allowance: Allowance,
   edit out: List<u8>,
@@ -42,7 +41,7 @@ pub fn write(
   claim out.size == old out.size + byte_size(allowance)
   claim 8 * (out.size - old out.size) <= allowance
   claim out.starts_with(old out)
-  claim holds(out[old out.size..], measured, clues.choose(estimates, measured, allowance))
+  claim holds(out[old out.size..], measured, clues.choose(placements, measured, allowance))
   claim if every value in spectrum { value == 0.0 } { holds_silence(out[old out.size..]) }
 
   spec before = out
@@ -50,7 +49,7 @@ pub fn write(
   var writer = Writer.append_to(replace(edit out, []))
 
   levels = bands.measure_levels(spectrum)
-  chosen = clues.choose(estimates, levels, allowance)
+  chosen = clues.choose(placements, levels, allowance)
   bands.write_levels(levels, edit writer)
   clues.write(chosen, levels, edit writer)
   spec start = bits_in(before) + (bands.levels_code(levels, 0) + clues.code(chosen, levels))
@@ -113,7 +112,7 @@ pub fn patch_size(allowance: Allowance) -> Size { clues.max_bits(allowance).ceil
 // Appends a patch for the frame that has this pressure spectrum.
 pub fn write_patch(
   spectrum: Spectrum,
-  estimates: Estimates,
+  placements: Placements,
   ending: Footer,
   allowance: Allowance,
   edit out: List<u8>,
@@ -121,13 +120,13 @@ pub fn write_patch(
   spec measured = bands.measure_levels(spectrum)
 
   claim out.size == old out.size + patch_size(allowance)
-  claim clues.code(clues.choose(estimates, measured, allowance), measured)
+  claim clues.code(clues.choose(placements, measured, allowance), measured)
     .is_prefix_of(bits_in(out[old out.size..]))
 
   end = out.size + patch_size(allowance)
   var writer = Writer.append_to(replace(edit out, []))
   levels = bands.measure_levels(spectrum)
-  clues.write(clues.choose(estimates, levels, allowance), levels, edit writer)
+  clues.write(clues.choose(placements, levels, allowance), levels, edit writer)
   if ending.bit_count() < 8 * (end - writer.out.size) - writer.pending {
     codes.put(edit writer, 1, 1)
     ending.write(edit writer)

@@ -1,11 +1,11 @@
 import random
-import ./analysis { Estimate }
 import ./bands { band_count }
 import ./borders { Borders }
+import ./clues { Placement }
 import ./directions { Vector }
 
 const up = Vector { front: 0.0, left: 0.0, up: 1.0 }
-const all_sharp: Estimates = [Estimate { intensity: up, diffuseness: 0.0 }; band_count]
+const all_sharp: Placements = [Placement { direction: up, diffuseness: 0.0 }; band_count]
 
 // Every band is sharp, and its level is far from its neighbors', so the clues take the most bits.
 fn hardest_spectrum() -> Spectrum {

@@ -4,11 +4,13 @@
 // rounded first one way and then the other, and a tone's level in each ear would jump. So each has
 // some slack, like a loose gear: it only moves when what's measured is further from it than that.
 
-import ./analysis { Estimate, Estimates }
-import ./bands { band_count }
-import ./clues { Allowance, Clues, Cut }
+import arrays
+import ./analysis { Estimates }
+import ./bands { Band, band_count }
+import ./clues { Allowance, Cut, Placement, Placements }
 import ./directions { Vector, nowhere }
 import ./frame { Frame }
+import ./grid { Grid }
 import ./pulses { Spectrum }
 
 data Held {
@@ -18,44 +20,28 @@ data Held {
   was_far: Bool = false,  // Whether the last of those was far from it.
 }
 
-pub type Holder { held: [Held; band_count] = [Held {}; band_count], grid: Grid = Grid {} }
+pub type Holder { held: [Held; band_count] = [Held {}; band_count], grid: Grid = Grid() }
 
 pub fn Holder.new() -> Holder { Holder {} }
 
-// Takes the next frame's estimates and spectrum, and returns the estimates to store.
+// Takes the next frame's estimates and spectrum, and returns where to place each band.
 pub fn Holder.hold(
   edit self,
-  take estimates: Estimates,
+  estimates: Estimates,
   pressure: Spectrum,
   allowance: Allowance,
-) -> Estimates {
-  can_be_coarse = clues.most_cut(allowance) > 0
-  var loudest = 0, most: F32 = 0.0  // The band with the most direct sound, and how much it has.
-  for band, estimate in estimates {
-    if estimate.intensity.length() > most { (loudest, most) = (band, estimate.intensity.length()) }
-    @held[band].take_diffuseness(estimate.diffuseness)
-    @held[band].take_direction(estimate.intensity.unit(), can_be_coarse)
+) -> Placements {
+  (loudest, can_be_coarse) = (loudest_band(estimates), clues.most_cut(allowance) > 0)
+  @steady_spreads(estimates)
+  @steady_directions(estimates, can_be_coarse)
+  @align_with(loudest, estimates, can_be_coarse)
+
+  var placements = arrays.map(@held, held => held.placement())
+  if can_be_coarse {
+    @grid.round(edit placements, loudest, bands.measure_levels(pressure), allowance)
   }
 
-  // All of one source's bands have to round the same way, or a tone between two of them would beat.
-  lead = @held[loudest].direction
-  for band in 0..band_count {
-    edit held = @held[band]
-    if lead.minus(estimates[band].intensity.unit()).length() < held.slack(can_be_coarse) {
-      held.direction = lead
-    }
-
-    estimates[band] = Estimate { intensity: held.direction, diffuseness: held.diffuseness }
-  }
-
-  if not can_be_coarse { return estimates }
-  var chosen = clues.choose(estimates, bands.measure_levels(pressure), allowance)
-  if chosen[loudest].spread == 0 { @grid.fit(chosen, allowance) } else { @grid = Grid {} }
-
-  // The frame may store these on a finer grid, from which the player rounds them back again.
-  clues.coarsen(edit chosen, @grid.cut, allowance)
-  for band, clue in chosen { estimates[band].intensity = clue.direction }
-  estimates
+  placements
 }
 
 // The cut for the last frame's footer.
@@ -68,7 +54,44 @@ pub fn Holder.follow(edit self, other: Frame) {
     @held[band].diffuseness = clue.diffuseness()
   }
 
-  @grid = Grid { cut: other.footer.cut, age: settled_age }
+  @grid = grid.settled_at(other.footer.cut)
+}
+
+// Returns the band with the most direct sound.
+inline fn loudest_band(estimates: Estimates) -> Band {
+  var loudest: Band = 0, most: F32 = 0.0
+  for band, estimate in estimates {
+    if estimate.intensity.length() > most { (loudest, most) = (band, estimate.intensity.length()) }
+  }
+
+  loudest
+}
+
+inline fn Holder.steady_spreads(edit self, estimates: Estimates) {
+  for band, estimate in estimates { @held[band].take_diffuseness(estimate.diffuseness) }
+}
+
+// This comes after the spreads, since a direction's slack depends on its band's.
+inline fn Holder.steady_directions(edit self, estimates: Estimates, can_be_coarse: Bool) {
+  for band, estimate in estimates {
+    @held[band].take_direction(estimate.intensity.unit(), can_be_coarse)
+  }
+}
+
+// Gives one band's direction to each band that's within its own slack of that. All of one source's
+// bands have to round the same way, or a tone between two of them would beat.
+inline fn Holder.align_with(edit self, leader: Band, estimates: Estimates, can_be_coarse: Bool) {
+  lead = @held[leader].direction
+  for band, estimate in estimates {
+    edit held = @held[band]
+    if lead.minus(estimate.intensity.unit()).length() < held.slack(can_be_coarse) {
+      held.direction = lead
+    }
+  }
+}
+
+inline fn Held.placement(self) -> Placement {
+  Placement { direction: @direction, diffuseness: @diffuseness }
 }
 
 // Above this diffuseness, no tone has half of a band's power, and nothing is held.
@@ -120,34 +143,5 @@ inline fn Held.take_direction(edit self, measured: Vector, can_be_coarse: Bool) 
   (gap, slack) = (@direction.minus(measured), @slack(can_be_coarse))
   if gap.length() > slack {
     @direction = measured.plus(gap.times(slack / gap.length())).unit()
-  }
-}
-
-// At a small allowance, the faintest band can tip a frame into a coarser grid, and so move a lone
-// source. While there is one, the grid only gets finer once after each time it gets coarser, when
-// the onset or the bang that caused that is over.
-data Grid { cut: Cut = 0, age: Age = 0, needed: Cut = 0 }
-
-type Age = Int where 0 <= it <= settled_age  // In frames since the cut grew.
-
-const onset_age = 4
-const settled_age = 16
-
-// The finer grid leaves this many bits for faint bands that come and go.
-const spare_bits = 20
-
-fn Grid.fit(edit self, chosen: Clues, allowance: Allowance) {
-  cut = clues.cut_for(chosen, allowance)
-  if cut > @cut {
-    self = Grid { cut }
-  } else if @age < settled_age {
-    @age += 1
-    if @age > onset_age {
-      while @needed < @cut and clues.direction_bits(chosen, @needed) > allowance / 4 - spare_bits {
-        @needed += 1
-      }
-    }
-
-    if @age == settled_age { @cut = @needed }
   }
 }

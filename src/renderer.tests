@@ -1,6 +1,6 @@
 import random
-import ./analysis { Estimate }
 import ./bands { band_count }
+import ./clues { Placement }
 import ./footer { Footer }
 import ./pulses
 
@@ -12,7 +12,7 @@ fn wash_frame(size: F64) -> Frame {
   for bin in 0..frame_size { spectrum[bin] = F32(size * rng.normal()) }
   frame.write(
     spectrum,
-    [Estimate { intensity: left, diffuseness: 1.0 }; band_count],
+    [Placement { direction: left, diffuseness: 1.0 }; band_count],
     Footer {},
     2_048,
     edit bytes,

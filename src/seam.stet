@@ -94,7 +94,7 @@ fn write_patches(joined: [F32], own: [u8], region: Loop, options: Options, edit 
     block = block_at(joined, index * frame_size - origin, options.layout)
     draft = drafter.draft(block, options.allowance)
     if index < first_patched { continue }
-    frame.write_patch(draft.pressure, draft.estimates, draft.ending, options.allowance, edit out)
+    frame.write_patch(draft.pressure, draft.placements, draft.ending, options.allowance, edit out)
   }
 }
 

@@ -43,7 +43,7 @@ pub fn Track.add(edit self, block: Block) {
   claim before frame.write(_, _, _, allowance, _) { allowance == old @allowance }
 
   draft = @drafter.draft(block, @allowance)
-  frame.write(draft.pressure, draft.estimates, draft.ending, @allowance, edit @out)
+  frame.write(draft.pressure, draft.placements, draft.ending, @allowance, edit @out)
   @was_silent = proof_only(@was_silent + [mdct.is_silent(block)])
 }
 
