@@ -19,21 +19,27 @@ pub type Spread = Int where 0 <= it <= max_spread
 const spread_bits = 3
 const max_spread = (1 << spread_bits) - 1
 
+// The most bits that a frame's directions may take. The rest is kept for the sound.
+pub fn direction_budget(allowance: Allowance) -> Size {
+  // It's a quarter of the frame.
+  claim 4 * result <= allowance < 4 * (result + 1)
+
+  allowance / 4
+}
+
 // The most bits that a frame's clues take.
-pub fn max_bits(allowance: Allowance) -> Size { band_count * spread_bits + allowance / 4 }
+pub fn max_bits(allowance: Allowance) -> Size {
+  band_count * spread_bits + direction_budget(allowance)
+}
 
 // The steps are closer near 0, where a little wash is easiest to hear.
 const diffusenesses: [F32; max_spread + 1] = [0.0, 0.04, 0.12, 0.25, 0.42, 0.6, 0.78, 1.0]
 
-fn spread_of(diffuseness: F32) -> Spread {
-  Int(diffuseness >= 0.015)
-    + Int(diffuseness >= 0.075)
-    + Int(diffuseness >= 0.18)
-    + Int(diffuseness >= 0.33)
-    + Int(diffuseness >= 0.51)
-    + Int(diffuseness >= 0.69)
-    + Int(diffuseness >= 0.84)
-}
+// A diffuseness that reaches threshold n is rounded to a spread above n. Each is about halfway
+// between two steps, apart from the last.
+pub const thresholds: [F32; max_spread] = [0.015, 0.075, 0.18, 0.33, 0.51, 0.69, 0.84]
+
+fn spread_of(diffuseness: F32) -> Spread { thresholds.count(threshold => diffuseness >= threshold) }
 
 // Where a band is to be heard, and how widely. The direction is a unit vector, or zero for none.
 pub data Placement { direction: Vector, diffuseness: F32 }
@@ -65,14 +71,14 @@ pub fn direction_bits(clues: Clues, cut: Cut) -> Int {
   clues.sum(clue => directions.max_bits(precision_for(clue.spread, cut)))
 }
 
-// Directions get up to a quarter of the frame, and the rest is kept for the sound.
+// Returns the least cut at which the directions fit their budget.
 pub fn cut_for(clues: Clues, allowance: Allowance) -> Cut {
-  claim direction_bits(clues, result) <= allowance / 4
+  claim direction_bits(clues, result) <= direction_budget(allowance)
   claim max_precision - result >= min(allowance / 84 - 3, 9)
-  claim every smaller in 0..result { direction_bits(clues, smaller) > allowance / 4 }
+  claim every smaller in 0..result { direction_bits(clues, smaller) > direction_budget(allowance) }
 
   for cut in 0..max_cut {
-    if direction_bits(clues, cut) <= allowance / 4 { return cut }
+    if direction_bits(clues, cut) <= direction_budget(allowance) { return cut }
   }
 
   max_cut
@@ -116,7 +122,7 @@ spec fn has_same_precisions(a: Clues, b: Clues) -> Bool {
 
 fn set_precisions(edit clues: Clues, allowance: Allowance) {
   claim has_precisions(clues, allowance)
-  claim most_direction_bits(clues) <= allowance / 4
+  claim most_direction_bits(clues) <= direction_budget(allowance)
   claim favors_sharp_bands(clues)
   claim has_same_spreads(clues, old clues)
   claim every band in 0..band_count {
@@ -133,7 +139,7 @@ fn set_precisions(edit clues: Clues, allowance: Allowance) {
 
 // Rounds each band's diffuseness, and chooses how precisely to store its direction.
 pub fn choose(placements: Placements, levels: Levels, allowance: Allowance) -> Clues {
-  claim most_direction_bits(result) <= allowance / 4
+  claim most_direction_bits(result) <= direction_budget(allowance)
   claim favors_sharp_bands(result)
   claim can_be_stored(result, levels, allowance)
 
@@ -170,8 +176,11 @@ pub fn choose(placements: Placements, levels: Levels, allowance: Allowance) -> C
   clues
 }
 
-// The cut of a frame in which every band is sharp.
-pub fn most_cut(allowance: Allowance) -> Cut { max(12 - allowance / 84, 0) }
+// The cut of a frame in which every band is sharp. The bands then share the budget equally, and
+// each step of the cut takes one bit from the finest direction.
+pub fn most_cut(allowance: Allowance) -> Cut {
+  max(directions.max_bits(max_precision) - direction_budget(allowance) / band_count, 0)
+}
 
 // Rounds the directions to the grids of a larger cut, but never a larger one than a hiss would get.
 pub fn coarsen(edit clues: Clues, cut: Cut, allowance: Allowance) {

@@ -46,9 +46,8 @@ fn Grid.fit(edit self, chosen: Clues, allowance: Allowance) {
   } else if @age < settled_age {
     @age += 1
     if @age > onset_age {
-      while @needed < @cut and clues.direction_bits(chosen, @needed) > allowance / 4 - spare_bits {
-        @needed += 1
-      }
+      most_bits = clues.direction_budget(allowance) - spare_bits
+      while @needed < @cut and clues.direction_bits(chosen, @needed) > most_bits { @needed += 1 }
     }
 
     if @age == settled_age { @cut = @needed }

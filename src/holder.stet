@@ -94,8 +94,8 @@ inline fn Held.placement(self) -> Placement {
   Placement { direction: @direction, diffuseness: @diffuseness }
 }
 
-// Above this diffuseness, no tone has half of a band's power, and nothing is held.
-const most_held: F32 = 0.69
+// Nothing is held in the two widest spreads, where no tone has half of a band's power.
+const most_held = clues.thresholds[5]
 
 // These are factors of the ratio of wash to direct sound. A tone's energy in one frame depends on
 // its phase, and can change sevenfold in the next. So it takes a larger change than that to show
@@ -128,9 +128,9 @@ inline fn within_factor(wanted: F32, other: F32, factor: F32) -> F32 {
 // In radians. It's within what README.md's table of degrees has to spare.
 const lone_slack: F32 = 0.003
 
-// With more wash than this, a step of a grid that isn't cut hardly changes an ear's level. Wavering
-// then helps, since it evens out the rounding.
-const most_held_if_fine: F32 = 0.015
+// On a grid that isn't cut, a direction is only held in the sharpest spread. With more wash than
+// that, a step hardly changes an ear's level, and wavering helps, since it evens out the rounding.
+const most_held_if_fine = clues.thresholds[0]
 
 inline fn Held.slack(self, can_be_coarse: Bool) -> F32 {
   if @diffuseness > if can_be_coarse { most_held } else { most_held_if_fine } { return 0.0 }

@@ -93,6 +93,19 @@ data Choice {
   bin_count: Int,
 }
 
+// The factors and shares from here on were only found by trial. After changing one, give a long run
+// to the tests of two tones, and of a tone's level beside an edge.
+
+// Wash always fits one way a little better by chance, so only a clear gain moves a border. A
+// shift's misfit is multiplied by one of these, unless it's the shift that clears a tone. Staying
+// put has the smaller one, so that a border doesn't go back and forth.
+const handicap_to_stay: F32 = 1.08
+const handicap_to_move: F32 = 1.35
+
+// A lone source fits every way, and a border that's off its edge takes bits in the footer. So that
+// also costs this share of the two bands' energy.
+const toll_share: F32 = 0.0001
+
 inline fn Choice.best_shift(self, last: Shift) -> Shift {
   (whole_lower, whole_upper) = (@lower.plus(@below), @upper.plus(@above))
   misfits = [
@@ -103,14 +116,19 @@ inline fn Choice.best_shift(self, last: Shift) -> Shift {
     misfit(whole_lower.plus(@above)) + misfit(@upper),
   ]
 
-  // Wash always fits one way a little better by chance, so only a clear gain moves a border. The
-  // toll is for a lone source, which fits every way, and would waste bits.
   energy = whole_lower.energy + whole_upper.energy
   favorite = @clear_of_tone(energy, last)
   var best: Shift = 0, least = F32.infinity()
   for shift in -2..=2 {
-    handicap: F32 = if shift == favorite { 1.0 } else if shift == last { 1.08 } else { 1.35 }
-    toll = if shift == 0 { 0.0 } else { 0.0001 * energy }
+    handicap: F32 = if shift == favorite {
+      1.0
+    } else if shift == last {
+      handicap_to_stay
+    } else {
+      handicap_to_move
+    }
+
+    toll = if shift == 0 { 0.0 } else { toll_share * energy }
     cost = handicap * misfits[shift + 2] + toll
     if cost < least { (best, least) = (shift, cost) }
   }
@@ -118,11 +136,18 @@ inline fn Choice.best_shift(self, last: Shift) -> Shift {
   best
 }
 
+// Even wash puts 2 / bin_count of two bands' energy in the two bins at their edge. A tone stands
+// out there if they have a fifth more than that, and this share of the whole as well. It keeps a
+// chance peak in wide bands from counting.
+const tone_share: F32 = 0.15
+
+// Once a border has moved, this much of that is enough, or a tone near the limit would come and go.
+const moved_discount: F32 = 0.7
+
 // Returns the shift that puts a tone on the edge wholly in one band, or 0 if none stands out there.
 inline fn Choice.clear_of_tone(self, energy: F32, last: Shift) -> Shift {
-  // Even wash would put a share of 2 / bin_count there. It takes less to keep a border moved.
   on_edge = @below.energy + @above.energy
-  least_share = (0.15 + 2.4 / F32(@bin_count)) * if last == 0 { 1.0 } else { 0.7 }
+  least_share = (tone_share + 2.4 / F32(@bin_count)) * if last == 0 { 1.0 } else { moved_discount }
   if on_edge <= least_share * energy { return 0 }
   if last.abs() != 2 {
     return if @below.energy > @above.energy { 2 } else { -2 }
