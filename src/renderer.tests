@@ -1,6 +1,6 @@
 import random
 import ./bands { band_count }
-import ./clues { Placement }
+import ./clues { Clue, Placement }
 import ./footer { Footer }
 import ./pulses
 

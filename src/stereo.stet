@@ -20,8 +20,8 @@ pub fn left_ear(head: Head) -> Vector {
   }
 }
 
-// The wash is a copy of the sound with its phases scrambled. It's added to the left ear and taken
-// from the right, so it makes them differ, and cancels if they're mixed to mono.
+// The wash is a copy of the sound with its phases scrambled or turned, as panner.stet chooses. It's
+// added to the left ear and taken from the right, so it makes them differ, and cancels in mono.
 pub data Gains { left: F32, right: F32, wash: F32 }
 
 // The direct share of a band's power is panned, and the rest reaches each ear equally and unrelated
