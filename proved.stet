@@ -184,7 +184,7 @@ pub fn play_gap(
   count = listener.play(head, edit out)
   prove every i in 0..2 * count {
     if is_silent_during(samples, start + i / 2 - 2_047, start + i / 2 + 2_048) {
-      player.is_silent_at(bytes, header.allowance, start + i / 2)
+      container.is_silent_at(bytes, header.allowance, start + i / 2)
     }
   } by {
     gap_is_stored(bytes, header, samples, start + i / 2)
@@ -196,7 +196,7 @@ pub fn play_gap(
 proof fn gap_is_stored(recording: [u8], header: Header, samples: [F32], position: Int) {
   require encoder.stores_silence(recording, header, samples), 0 <= position < header.length
   require is_silent_during(samples, position - 2_047, position + 2_048)
-  claim player.is_silent_at(recording, header.allowance, position)
+  claim container.is_silent_at(recording, header.allowance, position)
 }
 
 // Silence of any length is accepted, and decodes to that many exact zeros.

@@ -115,6 +115,12 @@ pub spec fn has_silent_frame(bytes: [u8], allowance: Allowance, index: Int) -> B
   index >= 0 and end <= bytes.size and frame.holds_silence(bytes[start..end])
 }
 
+// Whether both of the frames that make up a position's samples are silent.
+pub spec fn is_silent_at(recording: [u8], allowance: Allowance, position: Int) -> Bool {
+  has_silent_frame(recording, allowance, position / frame_size)
+    and has_silent_frame(recording, allowance, position / frame_size + 1)
+}
+
 // Fills in the space that was left for the header, and adds the checksum.
 pub fn seal(header: Header, edit bytes: List<u8>) {
   require bytes.size >= header_size

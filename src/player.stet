@@ -1,17 +1,16 @@
 // Plays a recording in stereo.
 
-import crc
-import ./clues { Allowance }
-import ./container { Damaged, Header, SampleRate, has_silent_frame }
+import ./container { Damaged, Header, SampleRate }
 import ./course { Course, Rounds }
 import ./dither { Dither }
 import ./frame
 import ./loops { Loop }
 import ./mdct { frame_size }
+import ./recording { Recording }
 import ./renderer { Renderer, Stereo }
 import ./splice
 import ./stereo { Head }
-import ./tones { Signs, Steadiness }
+import ./tone_finder { ToneFinder }
 
 pub type NoLoop {}
 
@@ -21,30 +20,24 @@ NoLoop is Shown {
 
 // Lengths and positions count pairs of samples, one for each ear.
 pub type Player {
-  bytes: List<u8>,
-  header: Header,
+  recording: Recording,
   pub readonly position: Size = 0,
   course: Course? = none,  // None if it plays straight through.
   next_frame: Size = 0,
-  signs: Signs = Signs(),
-  signs_end: Size = 0,  // The frame after the last one in signs.
-  steadiness: Steadiness = tones.no_tones,
+  tone_finder: ToneFinder = ToneFinder(),
   renderer: Renderer = Renderer(),
   rendered: Stereo = [0.0; 2 * frame_size],  // What the frame before next_frame gave.
   dither: Dither,  // It counts every pair that's played, and so runs on when a loop goes round.
-} where position <= header.length
-  claim @header.fits_in(@bytes.size)
+} where position <= recording.header.length
   claim if @course is some(course) {
-    @header.loop == course.region
+    @loop() == course.region
       and course.allows(@position)
       and if course.lap is :rejoined { @next_frame >= course.region.first_rejoined_frame() }
   }
   claim if @course is none { @next_frame <= @position / frame_size + 2 }
-  claim if @course is none and has_silent_frame(@bytes, @header.allowance, @next_frame - 1) {
-    @renderer.was_silent
-  }
+  claim if @course is none and @recording.has_silent_frame(@next_frame - 1) { @renderer.was_silent }
   claim if @course is none and @next_frame == @position / frame_size + 2 {
-    if is_silent_at(@bytes, @header.allowance, @position) {
+    if @recording.is_silent_at(@position) {
       every sample in @rendered { sample == 0.0 }
     }
   }
@@ -101,15 +94,9 @@ proof fn adds_up(region: Loop, played: Int, more: Int) {
   }
 }
 
-// Whether both of the frames that make up a position's samples are silent.
-pub spec fn is_silent_at(recording: [u8], allowance: Allowance, position: Int) -> Bool {
-  has_silent_frame(recording, allowance, position / frame_size)
-    and has_silent_frame(recording, allowance, position / frame_size + 1)
-}
-
 // Whether a player was opened from this recording.
 pub spec fn is_playing(player: Player, recording: [u8], header: Header) -> Bool {
-  player.bytes == recording and player.header == header
+  player.recording.bytes == recording and player.recording.header == header
 }
 
 // Checks a recording, and keeps it to play from.
@@ -118,7 +105,7 @@ pub fn Player.open(take recording: List<u8>) -> Player fails Damaged {
   claim if succeeds {
     result.position == 0
       and is_straight(result)
-      and container.is_recording(old recording, result.header)
+      and container.is_recording(old recording, result.recording.header)
   }
 
   claim every wanted: Header {
@@ -127,9 +114,9 @@ pub fn Player.open(take recording: List<u8>) -> Player fails Damaged {
     }
   }
 
-  header = container.check(recording)
-  dither = dither_for(recording, header)
-  Player { bytes: recording, header, dither }
+  checked = Recording(recording)
+  dither = Dither(checked.dither_seed())
+  Player { recording: checked, dither }
 }
 
 // Opens a recording to play its intro once, and then its loop forever.
@@ -138,7 +125,7 @@ pub fn Player.open_looping(take recording: List<u8>) -> Player fails Damaged | N
   claim if succeeds {
     result.position == 0
       and is_looping(result)
-      and container.is_recording(old recording, result.header)
+      and container.is_recording(old recording, result.recording.header)
   }
 
   claim every wanted: Header {
@@ -151,25 +138,15 @@ pub fn Player.open_looping(take recording: List<u8>) -> Player fails Damaged | N
     }
   }
 
-  header = container.check(recording)
-  region = header.loop else fail NoLoop {}
-  dither = dither_for(recording, header)
-  Player { bytes: recording, header, course: Course { region }, dither }
+  var player = Player.open(recording)
+  region = player.loop() else fail NoLoop {}
+  player.course = Course { region }
+  player
 }
 
-// The seed comes from the sound, so that two recordings played together don't share their hiss. The
-// checksum won't do, since a loop changes it.
-fn dither_for(recording: [u8], header: Header) -> Dither {
-  proved require header.fits_in(recording.size)
-
-  middle = header.frame_count() / 2
-  sound = recording[header.offset_of(middle)..header.offset_of(middle + 1)]
-  Dither(crc.crc32c(u32.wrap(header.length), sound))
-}
-
-pub fn Player.length(self) -> Size { @header.length }
-pub fn Player.sample_rate(self) -> SampleRate { @header.sample_rate }
-pub fn Player.loop(self) -> Loop? { @header.loop }
+pub fn Player.length(self) -> Size { @recording.header.length }
+pub fn Player.sample_rate(self) -> SampleRate { @recording.header.sample_rate }
+pub fn Player.loop(self) -> Loop? { @recording.header.loop }
 
 // Fills `out` with the next samples, left and right in turn, and returns how many pairs it played.
 // If the recording ends first, the rest of `out` is zeros. While it loops, it never ends.
@@ -198,13 +175,11 @@ pub fn Player.play(edit self, head: Head, edit out: [F32]) -> Size {
   }
 
   claim has_moved(old self, self, result)
-  claim is_playing(self, old @bytes, old @header) and @length() == old @length()
+  claim @recording == old @recording and @length() == old @length()
 
   claim every i in 2 * result..out.size { out[i] == 0.0 }
   claim every i in 0..out.size {
-    if is_straight(old self) and is_silent_at(@bytes, @header.allowance, old @position + i / 2) {
-      out[i] == 0.0
-    }
+    if is_straight(old self) and @recording.is_silent_at(old @position + i / 2) { out[i] == 0.0 }
   }
 
   claim never allocates
@@ -215,7 +190,7 @@ pub fn Player.play(edit self, head: Head, edit out: [F32]) -> Size {
   count = min(out.size / 2, @pairs_left() else out.size / 2)
   var done: Size = 0
   while done < count {
-    invariant is_playing(self, old @bytes, old @header) and done <= count
+    invariant @recording == old @recording and done <= count
     invariant has_moved(old self, self, done)
     invariant if is_straight(old self) { is_straight(self) and @position == old @position + done }
     invariant if (old self).pairs_left() is some(left) {
@@ -227,9 +202,7 @@ pub fn Player.play(edit self, head: Head, edit out: [F32]) -> Size {
     }
 
     invariant every i in 0..2 * done {
-      if is_straight(old self) and is_silent_at(@bytes, @header.allowance, old @position + i / 2) {
-        out[i] == 0.0
-      }
+      if is_straight(old self) and @recording.is_silent_at(old @position + i / 2) { out[i] == 0.0 }
     }
 
     if @position == @next_stop() { @rejoin(head) } else { @render_through(@cursor(), head) }
@@ -265,14 +238,12 @@ pub fn Player.play_i16(edit self, head: Head, edit out: [i16]) -> Size {
   require out.size % 2 == 0
   claim result == min(out.size / 2, (old self).pairs_left() else out.size / 2)
   claim has_moved(old self, self, result)
-  claim is_playing(self, old @bytes, old @header)
+  claim @recording == old @recording
   claim if is_straight(old self) { is_straight(self) }
 
   claim every i in 2 * result..out.size { out[i] == 0 }
   claim every i in 0..out.size {
-    if is_straight(old self) and is_silent_at(@bytes, @header.allowance, old @position + i / 2) {
-      out[i] == 0
-    }
+    if is_straight(old self) and @recording.is_silent_at(old @position + i / 2) { out[i] == 0 }
   }
 
   claim never allocates
@@ -286,9 +257,7 @@ pub fn Player.play_i16(edit self, head: Head, edit out: [i16]) -> Size {
     invariant has_moved(old self, self, done)
     invariant if is_straight(old self) { is_straight(self) }
     invariant every i in 0..2 * done {
-      if is_straight(old self) and is_silent_at(@bytes, @header.allowance, old @position + i / 2) {
-        out[i] == 0
-      }
+      if is_straight(old self) and @recording.is_silent_at(old @position + i / 2) { out[i] == 0 }
     }
 
     (piece, dither) = (min(floats.size / 2, count - done), @dither)
@@ -306,7 +275,7 @@ pub fn Player.play_i16(edit self, head: Head, edit out: [i16]) -> Size {
 pub fn Player.seek(edit self, position: Size) {
   require position <= @length()
   claim @position == position and @length() == old @length()
-  claim is_playing(self, old @bytes, old @header)
+  claim @recording == old @recording
   claim if is_looping(old self) and @loop() is some(region) and position < region.end {
     is_looping(self)
   } else {
@@ -316,7 +285,7 @@ pub fn Player.seek(edit self, position: Size) {
   claim never allocates
   claim never panics
 
-  @forget_tones()
+  @tone_finder = ToneFinder()
   @dither.seek(position)
   @restart(position, @course?.after_seek(position))
 }
@@ -324,7 +293,7 @@ pub fn Player.seek(edit self, position: Size) {
 // Lets a looping player play on through the loop's end, without the fade, and finish with the tail.
 // If it's in the fade, or within 4,096 pairs of it, it first goes round once more.
 pub fn Player.release(edit self) {
-  claim @position == old @position and is_playing(self, old @bytes, old @header)
+  claim @position == old @position and @recording == old @recording
   claim if is_looping(old self) {
     @loop() is some(region)
       and @pairs_left() is some(left)
@@ -347,14 +316,14 @@ pub fn Player.release(edit self) {
     course.release(@position)
 
     // The frames that were read ahead may no longer be the ones that come next.
-    @forget_tones()
+    @tone_finder = ToneFinder()
   }
 }
 
 // Forgets all that has been rendered, and carries on from a position.
 fn Player.restart(edit self, position: Size, course: Course?) {
   proved require position <= @length()
-  proved require if course is some(next) { @header.loop == next.region and next.allows(position) }
+  proved require if course is some(next) { @loop() == next.region and next.allows(position) }
 
   @position = position
   @course = course
@@ -362,11 +331,6 @@ fn Player.restart(edit self, position: Size, course: Course?) {
 
   // Starting a frame early gives the wash time to build up.
   @next_frame = max((course?.cursor(position) else position) / frame_size - 1, 0)
-}
-
-fn Player.forget_tones(edit self) {
-  @signs = Signs()
-  @signs_end = 0
 }
 
 // Returns none while it loops.
@@ -390,7 +354,7 @@ inline fn Player.render_through(edit self, cursor: Int, head: Head) {
 // buffers take no stack from a player that doesn't loop.
 simd fn Player.rejoin(edit self, head: Head) {
   proved require @is_at_splice()
-  claim is_playing(self, old @bytes, old @header) and @position == old @position
+  claim @recording == old @recording and @position == old @position
   claim @course is some(course)
     and old @course is some(before)
     and course == Course { ..before, lap: :rejoined }
@@ -399,7 +363,7 @@ simd fn Player.rejoin(edit self, head: Head) {
   @restart(@position, @course)
   to_mirror = @look_ahead(head)
 
-  @forget_tones()
+  @tone_finder = ToneFinder()
   @restart(@position, @course.map(course => Course { ..course, lap: :rejoined }))
   @render_through(@position, head)
   splice.blend(earlier, to_mirror, edit @rendered)
@@ -414,9 +378,7 @@ spec fn Player.is_at_splice(self) -> Bool {
 // Returns the next 1,024 pairs. That leaves the player a frame ahead, so it then has to restart.
 fn Player.look_ahead(edit self, head: Head) -> Stereo {
   proved require @is_at_splice()
-  claim is_playing(self, old @bytes, old @header)
-    and @position == old @position
-    and @course == old @course
+  claim @recording == old @recording and @position == old @position and @course == old @course
 
   @render_through(@cursor(), head)
   var ahead = @rendered
@@ -431,70 +393,23 @@ fn Player.look_ahead(edit self, head: Head) -> Stereo {
 fn Player.render_next(edit self, head: Head) {
   proved require @next_frame < @cursor() / frame_size + if @is_at_splice() { 3 } else { 2 }
   proved require @position < @length()
-  claim is_playing(self, old @bytes, old @header)
-    and @position == old @position
-    and @course == old @course
+  claim @recording == old @recording and @position == old @position and @course == old @course
   claim @next_frame == old @next_frame + 1
 
   // Precisions aren't stored, so they're only right if the allowance is exactly the encoder's.
   claim before frame.read(bytes, allowance) {
-    allowance == old @header.allowance and bytes == (old self).frame_bytes(old @next_frame)
+    allowance == old @recording.header.allowance
+      and bytes == (old @recording).frame_bytes(old @course, old @next_frame)
   }
 
-  @find_tones()
-  var next = frame.read(@frame_bytes(@next_frame), @header.allowance)
-  if @course is some(course) and course.patch_for(@next_frame, @header.allowance) is some(patch) {
-    start = @header.patch_offset(course.region, patch)
-    next.apply_patch(@bytes[start..][..frame.patch_size(@header.allowance)], @header.allowance)
-  }
-
-  clues.coarsen(edit next.clues, next.footer.cut, @header.allowance)
-  @renderer.render(next, @next_frame, @steadiness, stereo.left_ear(head), edit @rendered)
+  @tone_finder.move_to(@next_frame, @recording, @course)
+  next = @recording.read_frame(@course, @next_frame)
+  @renderer.render(
+    next,
+    @next_frame,
+    @tone_finder.steadiness,
+    stereo.left_ear(head),
+    edit @rendered,
+  )
   @next_frame += 1
-}
-
-// Works out the next frame's steadiness, which is the same wherever the player started from.
-fn Player.find_tones(edit self) {
-  (first, last) = @frames_heard()
-  (start, end) = tones.frames_to_judge(@next_frame - first, last - first)
-  @judge(first + start, first + end)
-
-  if @course is some(course) and course.is_near_join(@next_frame) {
-    saved = @bytes[@header.tones_offset(course.region)..][..tones.saved_size]
-    tones.add_saved(saved, edit @steadiness)
-  }
-}
-
-fn Player.frames_heard(self) -> (Size, Size) {
-  @course?.frames_heard(@header.frame_count()) else (0, @header.frame_count())
-}
-
-fn Player.judge(edit self, start: Size, end: Size) {
-  if end == @signs_end { return }
-
-  for index in max(start, @signs_end)..end {
-    counts = frame.read_pulses(@frame_bytes(index), @header.allowance)
-    @signs.push(counts)
-  }
-
-  @signs_end = end
-  @steadiness = @signs.steadiness()
-}
-
-fn Player.frame_bytes(self, index: Size) -> [u8] {
-  require index < @frames_heard().1
-  claim if @course is none {
-    result == @bytes[18 + index * (@header.allowance / 8)..][..@header.allowance / 8]
-  }
-
-  claim if @course is none and has_silent_frame(@bytes, @header.allowance, index) {
-    frame.holds_silence(result)
-  }
-
-  if @course is some(course) and course.is_in_seam(index) {
-    start = @header.seam_offset_of(course.region, index)
-    return @bytes[start..][..frame.byte_size(@header.allowance)]
-  }
-
-  @bytes[@header.offset_of(index)..@header.offset_of(index + 1)]
 }
