@@ -12,6 +12,9 @@ import ./splice
 import ./stereo { Head }
 import ./tone_finder { ToneFinder }
 
+// The terms that the claims use, such as `has_moved`, are defined here with the lemmas.
+part proofs/player
+
 pub type NoLoop {}
 
 NoLoop is Shown {
@@ -41,63 +44,6 @@ pub type Player {
       every sample in @rendered { sample == 0.0 }
     }
   }
-
-// Whether a player plays only the recording's own frames, as one that wasn't opened to loop does.
-pub spec fn is_straight(player: Player) -> Bool { player.course is none }
-
-pub spec fn is_looping(player: Player) -> Bool { player.pairs_left() is none }
-
-// Where a looping player is, once it has played this far from the recording's beginning.
-pub spec fn position_after(region: Loop, played: Int) -> Int {
-  if played < region.end {
-    played
-  } else {
-    region.start + (played - region.end) % (region.end - region.start)
-  }
-}
-
-// How many more times a player will go round.
-pub spec fn rounds_left(player: Player) -> Rounds { player.course?.rounds else :no_more }
-
-// Whether a player is this many pairs on from where it was, with as many rounds left as that
-// leaves.
-spec fn has_moved(before: Player, after: Player, pairs: Int) -> Bool {
-  reached = before.position + pairs
-  if before.course is some(course)
-      and course.rounds is not :no_more
-      and reached >= course.region.end {
-    if course.rounds is :once {
-      after.position == reached - course.region.length() and rounds_left(after) is :no_more
-    } else {
-      after.position == position_after(course.region, reached) and rounds_left(after) is :forever
-    }
-  } else {
-    after.position == reached and rounds_left(after) == rounds_left(before)
-  }
-}
-
-// Playing up to the end moves the position by as much, and reaching the end goes round.
-proof fn plays_on(region: Loop, played: Int, more: Int) {
-  spec reached = position_after(region, played) + more
-
-  claim if played >= 0 and more >= 0 and reached <= region.end {
-    position_after(region, played + more)
-      == if reached == region.end { region.start } else { reached }
-  }
-}
-
-// Playing in two pieces ends where playing in one does.
-proof fn adds_up(region: Loop, played: Int, more: Int) {
-  claim if played >= 0 and more >= 0 {
-    position_after(region, position_after(region, played) + more)
-      == position_after(region, played + more)
-  }
-}
-
-// Whether a player was opened from this recording.
-pub spec fn is_playing(player: Player, recording: [u8], header: Header) -> Bool {
-  player.recording.bytes == recording and player.recording.header == header
-}
 
 // Checks a recording, and keeps it to play from.
 pub fn Player.open(take recording: List<u8>) -> Player fails Damaged {
@@ -156,26 +102,10 @@ pub fn Player.play(edit self, head: Head, edit out: [F32]) -> Size {
   require out.size % 2 == 0
 
   // Nothing here depends on the head.
-  claim if is_straight(old self) {
-    result == min(out.size / 2, old @length() - old @position)
-      and @position == old @position + result
-      and is_straight(self)
-  }
-
-  claim if (old self).pairs_left() is some(left) {
-    result == min(out.size / 2, left)
-      and @pairs_left() is some(rest)
-      and rest == left - result
-      and (if rest == 0 { @position == @length() })
-  } else {
-    result == out.size / 2
-      and is_looping(self)
-      and @loop() is some(region)
-      and @position == position_after(region, old @position + result)
-  }
-
+  claim result == min(out.size / 2, (old self).pairs_left() else out.size / 2)
   claim has_moved(old self, self, result)
-  claim @recording == old @recording and @length() == old @length()
+  claim @recording == old @recording
+  claim if is_straight(old self) { is_straight(self) }
 
   claim every i in 2 * result..out.size { out[i] == 0.0 }
   claim every i in 0..out.size {
@@ -192,15 +122,7 @@ pub fn Player.play(edit self, head: Head, edit out: [F32]) -> Size {
   while done < count {
     invariant @recording == old @recording and done <= count
     invariant has_moved(old self, self, done)
-    invariant if is_straight(old self) { is_straight(self) and @position == old @position + done }
-    invariant if (old self).pairs_left() is some(left) {
-      @pairs_left() is some(rest) and rest == left - done
-    } else {
-      is_looping(self)
-        and @loop() is some(region)
-        and @position == position_after(region, old @position + done)
-    }
-
+    invariant if is_straight(old self) { is_straight(self) }
     invariant every i in 0..2 * done {
       if is_straight(old self) and @recording.is_silent_at(old @position + i / 2) { out[i] == 0.0 }
     }
@@ -335,6 +257,14 @@ fn Player.restart(edit self, position: Size, course: Course?) {
 
 // Returns none while it loops.
 fn Player.pairs_left(self) -> Int? {
+  claim match rounds_left(self) {
+    :forever => result is none
+    :once => @loop() is some(region)
+      and result is some(left)
+      and left == @length() - @position + region.end - region.start
+    :no_more => result is some(left) and left == @length() - @position
+  }
+
   if @course is some(course) {
     course.pairs_left(@position, @length())
   } else {
@@ -367,12 +297,6 @@ simd fn Player.rejoin(edit self, head: Head) {
   @restart(@position, @course.map(course => Course { ..course, lap: :rejoined }))
   @render_through(@position, head)
   splice.blend(earlier, to_mirror, edit @rendered)
-}
-
-spec fn Player.is_at_splice(self) -> Bool {
-  @course is some(course)
-    and course.lap is :joining
-    and @position == course.region.splice_position()
 }
 
 // Returns the next 1,024 pairs. That leaves the player a frame ahead, so it then has to restart.
