@@ -6,14 +6,16 @@ import /src/container
 import /src/course { Course }
 import /src/footer { Footer }
 import /src/frame
-import ./scenes { decibels, difference, ears, energy, place, play, play_rest, tone, unroll, wash }
+import ./scenes {
+  decibels, difference, ears, energy, place, play, play_rest, pressure_of, sine, unroll, wash,
+}
 
 // 2,048 samples of 300 Hz from the left and 5,000 Hz from the right, saved by the first version.
 const two_tones: [u8] = embed "two_tones.dirac"
 
 test "a recording that was saved earlier still plays" {
   (left, right) = ears(play_rest(Player.open(copy two_tones)))
-  (low, high) = (tone(2_048, 300.0), tone(2_048, 5_000.0))
+  (low, high) = (sine(2_048, 300.0), sine(2_048, 5_000.0))
   expect decibels(low, difference(left, low)) > 20.0
   expect decibels(high, difference(right, high)) > 20.0
 }
@@ -27,8 +29,7 @@ test "a loop that was saved earlier still goes round" {
   region = Loop { start: 5_000, end: 51_100, fade: 2_000 }
   expect player.loop() == region
 
-  long = unroll(place(tone(52_000, 300.0), 90.0), region, 120_000)
-  expected = List.filled_by(120_000, i => long[4 * i])
+  expected = pressure_of(unroll(place(sine(52_000, 300.0), 90.0), region, 120_000))
   (left, right) = ears(play(edit player, 120_000))
   for start in 48_000..119_000 by 1_000 {
     (heard, wanted) = (left[start..][..1_000], expected[start..][..1_000])

@@ -8,8 +8,9 @@ import /src/container
 import /src/frame
 import /src/mdct
 import ./scenes {
-  Degrees, Hum, Pose, correlation, decibels, difference, ears, energy, gain_in_decibels, hum_along,
-  hum_in, mirror, mix, normal_wash, open, open_looping, place, play, play_rest, turn,
+  Degrees, Hum, Pose, correlation, crest, decibels, difference, ears, energy, gain_in_decibels,
+  hum_along, hum_in, mirror, mix, normal_wash, open, open_looping, place, play, play_rest,
+  pressure_of, sine, turn,
 }
 
 const length = 4 * 48_000
@@ -31,12 +32,8 @@ fn rumble(seed: Int = 1) -> List<F32> {
   samples
 }
 
-fn sine(hertz: F64, peak: F64 = amplitude) -> List<F32> {
-  List.filled_by(length, i => F32(peak * (tau * hertz * F64(i) / 48_000.0).sin()))
-}
-
 fn hum_over_rumble(hertz: F64, azimuth: F64) -> List<F32> {
-  mix(place(sine(hertz), azimuth), rumble())
+  mix(place(sine(length, hertz, amplitude), azimuth), rumble())
 }
 
 fn expect_centered(hum: Hum) {
@@ -82,7 +79,7 @@ test "rumble alone surrounds the head" {
   stereo = play_rest(open(samples))
   (left, right) = ears(stereo)
   expect decibels(left, right).abs() < 0.5 and correlation(stereo).abs() < 0.15
-  expect decibels(stereo, List.filled_by(length, i => samples[4 * i])).abs() < 1.0
+  expect decibels(stereo, pressure_of(samples)).abs() < 1.0
 }
 
 fn pressure_only(sound: [F32]) -> List<F32> {
@@ -90,7 +87,7 @@ fn pressure_only(sound: [F32]) -> List<F32> {
 }
 
 test "a tone with no direction stays a tone" {
-  stereo = play_rest(open(pressure_only(sine(220.0))))
+  stereo = play_rest(open(pressure_only(sine(length, 220.0, amplitude))))
   expect hum_in(stereo, 220.0).strength().powi(2) / 2.0 * F64(length) >= 0.9 * F64(energy(stereo))
 }
 
@@ -166,7 +163,7 @@ test "a tone that's as near to one ear as the other is centered and steady" (
 ) {
   set_time_limit(120s)
   hertz = F64(whole_hertz)
-  tone = sine(hertz, peak_for_share(hertz, share))
+  tone = sine(length, hertz, peak_for_share(hertz, share))
   samples = mix(place(tone, 0.0, F64(elevation)), rumble(seed))
   recording = dirac.encode(turn(samples, pose.head()), 48_000, Options { allowance })
   stereo = play_rest(Player.open(recording), pose.head())
@@ -185,7 +182,8 @@ test "a tone and its mirror image are equally far out, and no farther than they 
 ) {
   set_time_limit(120s)
   hertz = F64(whole_hertz)
-  samples = mix(place(sine(hertz, peak_for_share(hertz, share)), F64(azimuth)), rumble(seed))
+  samples =
+    mix(place(sine(length, hertz, peak_for_share(hertz, share)), F64(azimuth)), rumble(seed))
   heard_at = [samples, mirror(samples)].map(scene => {
     player = open(turn(scene, pose.head()), Options { allowance })
     hum_in(play_rest(player, pose.head()), hertz).degrees_left()
@@ -208,7 +206,7 @@ fn expect_no_flutter(
   allowance: Allowance,
   seed: Int,
 ) {
-  tone = sine(hertz, peak_for_share(hertz, share))
+  tone = sine(length, hertz, peak_for_share(hertz, share))
   scene = if azimuth is some(degrees) { place(tone, F64(degrees)) } else { pressure_only(tone) }
   recording = dirac.encode(mix(scene, rumble(seed)), 48_000, Options { allowance })
   heard = hum_in(play_rest(Player.open(recording), pose.head()), hertz)
@@ -249,7 +247,7 @@ test "a lone tone stays a tone, however short it is" (
   allowance: Allowance,
 ) {
   var beep = List.filled(24_000, F32(0))
-  beep[start..start + duration].copy_from(scenes.tone(duration + 1, F64(whole_hertz))[1..])
+  beep[start..start + duration].copy_from(sine(duration + 1, F64(whole_hertz))[1..])
   samples = place(beep, F64(azimuth), F64(elevation))
   recording = dirac.encode(samples, 48_000, Options { allowance })
 
@@ -265,20 +263,23 @@ test "a lone tone stays a tone, however short it is" (
 // The narrowest bands are the hardest, and on these frequencies a tone's bins repeat exactly.
 test "the weakest tone is centered in the middle of a bin, between two and between bands" {
   hertz = F64(each(2..=33)) * hertz_per_bin / 2.0
-  samples = mix(place(sine(hertz, peak_for_share(hertz, 50)), 0.0), rumble())
+  samples = mix(place(sine(length, hertz, peak_for_share(hertz, 50)), 0.0), rumble())
   expect_centered(hum_in(play_rest(open(samples)), hertz))
 }
 
 test "each of a hum's harmonics is centered" {
   var samples = rumble()
-  for hertz in 60..=480 by 60 { samples = mix(samples, place(sine(F64(hertz), 0.1), 0.0)) }
+  for hertz in 60..=480 by 60 {
+    samples = mix(samples, place(sine(length, F64(hertz), 0.1), 0.0))
+  }
+
   stereo = play_rest(open(samples))
   for hertz in 60..=480 by 60 { expect_centered(hum_in(stereo, F64(hertz))) }
 }
 
 test "a hum is centered from when it's switched on until it's switched off" {
   (on, off) = (each(0, 50_000, 57_000), 150_000)
-  var sound = sine(60.0)
+  var sound = sine(length, 60.0, amplitude)
   sound[..on].fill(0.0)
   sound[off..].fill(0.0)
 
@@ -302,7 +303,7 @@ test "a hum is centered straight after a seek, as it would have been without one
 }
 
 test "the rumble around a hum is still wide" {
-  hum = sine(each(60.0, 220.0, 1_000.0))
+  hum = sine(length, each(60.0, 220.0, 1_000.0), amplitude)
   stereo = play_rest(open(mix(place(hum, 0.0), rumble())))
   rest = List.filled_by(stereo.size, i => stereo[i] - hum[i / 2] / F32(2).sqrt())
   expect correlation(rest).abs() < 0.25
@@ -310,7 +311,7 @@ test "the rumble around a hum is still wide" {
 
 test "a tone in the top band, where compression is coarsest, is centered and steady" {
   (hertz, share) = each((18_492.0, 65), (18_711.0, 50))
-  samples = mix(place(sine(hertz, peak_for_share(hertz, share)), 0.0), rumble())
+  samples = mix(place(sine(length, hertz, peak_for_share(hertz, share)), 0.0), rumble())
   recording = dirac.encode(samples, 48_000)
   stereo = play_rest(Player.open(recording))
   expect_centered(hum_in(stereo, hertz))
@@ -347,7 +348,7 @@ test "a faint tone is still a centered tone, under a loud hiss in every other ba
   around = wash_of(List.filled_by(1_024, bin => if start <= bin < end { in_band } else { hiss }))
 
   peak = faint * 2.0.sqrt()
-  hum = hum_in(play_rest(open(mix(place(sine(hertz, peak), 0.0), around))), hertz)
+  hum = hum_in(play_rest(open(mix(place(sine(length, hertz, peak), 0.0), around))), hertz)
   expect_centered(hum)
 
   // The highest bands have the coarsest steps, and there the tone rounds to nothing in some frames.
@@ -358,7 +359,8 @@ test "a faint tone is still a centered tone, under a loud hiss in every other ba
 test "a tone in light wash doesn't switch on and off in the far ear" {
   set_time_limit(120s)
   deviation = F64(each(12..=40)) * 0.005
-  stereo = play_rest(open(mix(place(sine(1_000.0, 0.1), 90.0), normal_wash(length, deviation))))
+  stereo =
+    play_rest(open(mix(place(sine(length, 1_000.0, 0.1), 90.0), normal_wash(length, deviation))))
 
   var states = List<Bool>()
   for part in stereo[2 * 24_000..2 * 168_000].chunks(2 * 1_920) {
@@ -398,7 +400,7 @@ fn goes_both_ways(levels: [F64]) -> Bool {
 // with that. An ear that gets 30 dB less counts as silent.
 fn expect_level_held(hertz: F64, over: OverWash, azimuth: F64, seed: Int) {
   peak = peak_for_share(hertz, 50) * 10.0.pow(F64(over) / 20.0)
-  recording = dirac.encode(mix(place(sine(hertz, peak), azimuth), rumble(seed)), 48_000)
+  recording = dirac.encode(mix(place(sine(length, hertz, peak), azimuth), rumble(seed)), 48_000)
   (stereo, plain) = (play_rest(Player.open(copy recording)), play_plainly(recording))
 
   var left = List<F64>(), right = List<F64>()
@@ -526,7 +528,7 @@ test "a tone that wanders too far to be steady doesn't flutter" {
 
 test "a hum is centered across a loop's join" {
   azimuth = each(0.0, 70.0)
-  hum = List.filled_by(100_000, i => F32(amplitude * (tau * 60.0 * F64(i) / 48_000.0).cos()))
+  hum = sine(100_000, 60.0, amplitude, crest)
   var player = open_looping(mix(place(hum, azimuth), rumble(each(1..=4))))
   stereo = play(edit player, 204_800, Head { yaw: azimuth.to_radians() })
   for join in [100_000, 200_000] {
@@ -550,7 +552,7 @@ test "a steady tone stays a tone all the way round a loop" (
 ) {
   set_time_limit(120s)
   (start, hertz) = (40_000, fitted(F64(whole_hertz), loop_length))
-  var sound = sine(hertz, peak_for_share(hertz, share))
+  var sound = sine(length, hertz, peak_for_share(hertz, share))
   sound[..start].fill(0.0)
 
   wanted = LoopOptions { start, end: start + loop_length }
@@ -571,7 +573,7 @@ fn expect_pure(stereo: [F32], hertz: F64) {
 test "a tone that lasts a second, half of it on each side of the join, is steady" {
   (start, end) = (50_000, each(170_000, 170_300, 170_700))
   hertz = fitted(each(60.0, 130.0, 220.0, 330.0), end - start)
-  var sound = sine(hertz, peak_for_share(hertz, 75))
+  var sound = sine(length, hertz, peak_for_share(hertz, 75))
   for (from, to) in [(0, start), (start + 24_000, end - 24_000), (end, length)] {
     sound[from..to].fill(0.0)
   }
@@ -583,8 +585,8 @@ test "a tone that lasts a second, half of it on each side of the join, is steady
 
 test "a hum that's only in the intro or the tail doesn't narrow the loop's wash" {
   (start, end) = (40_000, 144_000)
-  var hums = sine(60.0, 0.5)
-  for hertz in 120..=600 by 60 { hums = mix(hums, sine(F64(hertz), 0.5)) }
+  var hums = sine(length, 60.0, 0.5)
+  for hertz in 120..=600 by 60 { hums = mix(hums, sine(length, F64(hertz), 0.5)) }
   hums[start..end].fill(0.0)
 
   var player = open_looping(mix(place(hums, 0.0), rumble()), LoopOptions { start, end })

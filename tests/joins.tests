@@ -3,20 +3,16 @@
 import dirac { Allowance, Head, Layout, Loop, LoopOptions, Options }
 import math { tau }
 import ./scenes {
-  Pose, decibels, difference, ears, energy, heard_angle, noise, normal_wash, open, open_looping,
-  place, play, play_rest, unroll,
-}
-
-fn cosine(length: Size, hertz: F64, peak: F64) -> List<F32> {
-  List.filled_by(length, i => F32(peak * (tau * hertz * F64(i) / 48_000.0).cos()))
+  as_fuma, crest, difference, ears, energy, heard_angle, noise, normal_wash, open, open_looping,
+  place, play, play_rest, pressure_of, sine, unroll,
 }
 
 test "a hum that loops perfectly plays on unbroken, in buffers of any size" {
-  var player = open_looping(place(cosine(100_000, 60.0, 0.3), 90.0)), other = copy player
+  var player = open_looping(place(sine(100_000, 60.0, 0.3, crest), 90.0)), other = copy player
   stereo = play(edit player, 350_000)
   expect player.position == 50_000
 
-  unbroken = cosine(350_000, 60.0, 0.3)
+  unbroken = sine(350_000, 60.0, 0.3, crest)
   expect difference(ears(stereo).0, unbroken)[4_096..].all(error => error.abs() <= 0.003)
 
   for piece in stereo.chunks(2 * each(1, 480)) { expect play(edit other, piece.size / 2) == piece }
@@ -77,7 +73,7 @@ test "the deepest rumble has little more treble after the join than before it" {
 
 test "noise keeps its loudness through the fade and the join" {
   samples = normal_wash(288_000, seed: each(1..=4))
-  pressure = energy(List.filled_by(288_000, i => samples[4 * i])) / 60.0
+  pressure = energy(pressure_of(samples)) / 60.0
   var player = open_looping(samples, long_fade)
   stereo = play(edit player, 302_400)
   for tenth in stereo[2 * 230_400..].chunks(2 * 4_800) {
@@ -112,10 +108,9 @@ test "a loop comes back sample for sample, on every pass" (shape: Shape) {
 }
 
 test "silence that spans the join is exact zeros" {
-  var sound = List.filled_by(130_000, _ => F32(0))
-  for i, sample in normal_wash(130_000).chunks(4).list() {
-    if i < 20_000 or 40_000 <= i < 80_000 or i >= 100_000 { sound[i] = sample[0] }
-  }
+  var sound = pressure_of(normal_wash(130_000))
+  sound[20_000..40_000].fill(0.0)
+  sound[80_000..100_000].fill(0.0)
 
   var player = open_looping(place(sound, 0.0), LoopOptions { start: 20_000, end: 100_000 })
   stereo = play(edit player, 130_000)
@@ -164,7 +159,7 @@ test "a turn near the join is complete within 2,048 samples" (
 test "a sudden turn near the join doesn't click" (extra: Extra, offset: Offset) {
   length = 44_100 + extra
   hertz = 200.0 * 48_000.0 / F64(length)
-  var player = open_looping(place(cosine(length, hertz, 0.5), 90.0))
+  var player = open_looping(place(sine(length, hertz, 0.5, crest), 90.0))
   player.seek(length - 9_000)
   before = play(edit player, 9_000 + offset)
   (left, right) = ears(before + play(edit player, 9_000, Head { yaw: tau / 2.0 }))
@@ -177,7 +172,7 @@ test "a sudden turn near the join doesn't click" (extra: Extra, offset: Offset) 
 test "a low sound stays in its place after the join, wherever the intro was" {
   (start, allowance) = (each(20_000, 20_700), each(1_008, 2_048, 16_384))
   (hertz, intro_peak) = (each(60.0, 220.0, 500.0), each(0.1, 0.9))
-  (intro, body) = (cosine(start, hertz, intro_peak), cosine(96_000, hertz, 0.1))
+  (intro, body) = (sine(start, hertz, intro_peak, crest), sine(96_000, hertz, 0.1, crest))
   samples = place(intro, -90.0) + place(body, 30.0)
 
   var player = open_looping(samples, LoopOptions { start }, Options { allowance })
@@ -189,18 +184,11 @@ test "a low sound stays in its place after the join, wherever the intro was" {
 
 test "a low sound that changes place at the join settles as it would in one long recording" {
   (layout, end) = (each(Layout.all), each(96_000, 96_800))
-  hum = cosine(end, 60.0, 0.3)
+  hum = sine(end, 60.0, 0.3, crest)
   samples = place(hum[..48_000], 20.0) + place(hum[48_000..], -40.0)
   long = play_rest(open(unroll(samples, Loop { start: 0, end, fade: 0 }, end + 60_000)))
 
-  var given = copy samples
-  if layout is :fuma {
-    given.clear()
-    for row in samples.chunks(4) {
-      given.extend([row[0] / F32(2).sqrt(), row[3], row[1], row[2]])
-    }
-  }
-
+  given = if layout is :fuma { as_fuma(samples) } else { samples }
   var player = open_looping(given, LoopOptions {}, Options { layout })
   stereo = play(edit player, end + 48_000)
   for at in 2 * end..stereo.size by 4_800 {

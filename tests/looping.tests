@@ -3,7 +3,7 @@
 import dirac { Head, Loop, LoopOptions, Options, Player }
 import ./scenes {
   decibels, difference, ears, mix, noise, normal_wash, open, open_looping, place, play, play_i16,
-  play_rest, tone, unroll, wash,
+  play_rest, sine, unroll, wash,
 }
 
 fn example() -> Player {
@@ -149,7 +149,7 @@ test "that holds on each side of the notice, at the join, and just before and in
 
 // While it loops, the player reads ahead into the seam, which here has no tone.
 test "after a release, a hum in the tail plays as it does without looping" {
-  var hum = tone(120_000, 60.0)
+  var hum = sine(120_000, 60.0)
   hum[..96_000].fill(0.0)
   samples = mix(place(hum, 0.0), normal_wash(120_000, 1.0))
   var player = open_looping(samples, LoopOptions { end: 96_000 })

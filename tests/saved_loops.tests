@@ -2,8 +2,8 @@
 
 import crc
 import dirac { Allowance, BadLoop, Head, Layout, Loop, LoopEncoder, LoopOptions, Options, Player }
-import ./scenes { normal_wash, noise, place, play_rest, unroll }
 import /src/frame
+import ./scenes { noise, normal_wash, place, play_rest, unroll }
 
 const example = LoopOptions { start: 30_000, end: 150_000, fade: 10_000 }
 

@@ -16,13 +16,12 @@ pub fn noise(length: Size, seed: Int = 1) -> List<F32> {
   List.filled_by(length, _ => F32(rng.float() - 0.5))
 }
 
-pub fn tone(length: Size, hertz: F64) -> List<F32> {
-  List.filled_by(length, i => F32(0.5 * (tau * hertz * F64(i) / 48_000.0).sin()))
-}
-
-pub fn sine(length: Size, hertz: F64, peak: F64, phase: F64 = 0.0) -> List<F32> {
+pub fn sine(length: Size, hertz: F64, peak: F64 = 0.5, phase: F64 = 0.0) -> List<F32> {
   List.filled_by(length, i => F32(peak * (phase + tau * hertz * F64(i) / 48_000.0).sin()))
 }
+
+// The phase that starts a sine at its peak, where a join would be easiest to hear.
+pub const crest = pi / 2.0
 
 // Noise that comes equally from everywhere.
 pub fn wash(length: Size) -> List<F32> {
@@ -48,6 +47,19 @@ pub fn mix(a: [F32], b: [F32]) -> List<F32> { List.filled_by(a.size, i => a[i] +
 // Swaps a scene's left and right.
 pub fn mirror(samples: [F32]) -> List<F32> {
   List.filled_by(samples.size, i => if i % 4 == 1 { -samples[i] } else { samples[i] })
+}
+
+pub fn pressure_of(samples: [F32]) -> List<F32> {
+  List.filled_by(samples.size / 4, i => samples[4 * i])
+}
+
+pub fn as_fuma(samples: [F32]) -> List<F32> {
+  var fuma = List<F32>()
+  for row in samples.chunks(4) {
+    fuma.extend([row[0] / F32(2).sqrt(), row[3], row[1], row[2]])
+  }
+
+  fuma
 }
 
 pub type Degrees = Int where -180 <= it <= 180
@@ -139,7 +151,7 @@ pub fn play_rest_i16(take player: Player, head: Head = Head {}) -> List<i16> {
   play_i16(edit player, player.length() - player.position, head)
 }
 
-pub fn ears(stereo: [F32]) -> (List<F32>, List<F32>) {
+pub fn ears<T: Plain>(stereo: [T]) -> (List<T>, List<T>) {
   pairs = stereo.size / 2
   (List.filled_by(pairs, i => stereo[2 * i]), List.filled_by(pairs, i => stereo[2 * i + 1]))
 }

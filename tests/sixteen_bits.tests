@@ -1,30 +1,25 @@
 // Playing into 16-bit buffers. A sample's error is its value less 32,768 times what `play` gives.
 
 import dirac { Head, LoopOptions, Player }
-import math { tau }
+import math
 import random
 import sim
 import tasks
 import ./scenes {
-  noise, open, open_looping, place, play, play_i16, play_rest, play_rest_i16, sine, tone, wash,
+  ears, hum_in, noise, open, open_looping, place, play, play_i16, play_rest, play_rest_i16, sine,
+  wash,
 }
 
 const step = 1.0 / 32_768.0
 
 // Two seconds of 1,000 Hz, straight ahead.
-fn open_tone(amplitude: F64) -> Player {
-  open(place(tone(96_000, 1_000.0).map(sample => sample * F32(2.0 * amplitude)), 0.0))
-}
+fn open_tone(amplitude: F64) -> Player { open(place(sine(96_000, 1_000.0, amplitude), 0.0)) }
 
 // Plays this many pairs, and returns each sample's error.
 fn play_errors(edit player: Player, pairs: Size) -> List<F64> {
   var twin = copy player
   (floats, whole) = (play(edit twin, pairs), play_i16(edit player, pairs))
   List.filled_by(whole.size, i => F64(whole[i]) - 32_768.0 * F64(floats[i]))
-}
-
-fn one_ear<T: Plain>(stereo: [T], ear: Size) -> List<T> {
-  List.filled_by(stereo.size / 2, i => stereo[2 * i + ear])
 }
 
 fn mean(xs: [F64]) -> F64 { math.sum(xs) / F64(xs.size) }
@@ -37,24 +32,18 @@ fn expect_unrelated(a: [F64], b: [F64]) {
 
 fn expect_plain_hiss(errors: [F64]) {
   expect errors.all(error => error.abs() <= 1.51)
-  expect_unrelated(one_ear(errors, 0), one_ear(errors, 1))
-  for ear in 0..2 {
-    hiss = one_ear(errors, ear)
+  (left, right) = ears(errors)
+  expect_unrelated(left, right)
+  for hiss in [left, right] {
     expect mean(hiss).abs() <= 0.01 and 0.49 <= covariance(hiss, hiss).sqrt() <= 0.51
     for lag in [1, 2, 256, 480, 1_024] { expect_unrelated(hiss[lag..], hiss[..hiss.size - lag]) }
   }
 }
 
-// In steps.
-fn amplitude_at(sound: [i16], hertz: F64) -> F64 {
-  var real = 0.0, imaginary = 0.0
-  for i, sample in sound {
-    angle = tau * hertz * F64(i) / 48_000.0
-    real += F64(sample) * angle.cos()
-    imaginary += F64(sample) * angle.sin()
-  }
-
-  2.0 * real.hypot(imaginary) / F64(sound.size)
+// Returns a pitch's amplitude at each ear, in steps.
+fn steps_at(stereo: [i16], hertz: F64) -> [F64; 2] {
+  hum = hum_in(stereo.map(sample => F32(sample)), hertz)
+  [hum.left, hum.right]
 }
 
 test "a tone's errors are a plain hiss, which is unrelated in the two ears" {
@@ -63,13 +52,14 @@ test "a tone's errors are a plain hiss, which is unrelated in the two ears" {
 }
 
 test "a tone of half a step isn't lost" {
-  sound = one_ear(play_rest_i16(open_tone(0.5 * step)), each(0, 1))
-  expect 0.34 <= amplitude_at(sound, 1_000.0) <= 0.37
+  stereo = play_rest_i16(open_tone(0.5 * step))
+  expect steps_at(stereo, 1_000.0).all(steps => 0.34 <= steps <= 0.37)
 }
 
 test "a tone of two steps isn't distorted" {
-  sound = one_ear(play_rest_i16(open_tone(2.0 * step)), each(0, 1))
-  expect 1.40 <= amplitude_at(sound, 1_000.0) <= 1.43 and amplitude_at(sound, 3_000.0) < 0.015
+  stereo = play_rest_i16(open_tone(2.0 * step))
+  expect steps_at(stereo, 1_000.0).all(steps => 1.40 <= steps <= 1.43)
+  expect steps_at(stereo, 3_000.0).all(steps => steps < 0.015)
 }
 
 test "a tone that's too loud stops at the limits" {
@@ -189,9 +179,9 @@ test "silence is exact zeros, and so is a gap" {
 test "an ear that's silent while the other has sound gets only the dither" {
   sound = sine(48_000, 1_000.0, 0.5)
   player = open(sound.flat_map(sample => [sample, sample, 0.0, 0.0]))
-  expect one_ear(play_rest(player), 1).all(sample => sample == 0.0)
+  expect ears(play_rest(player)).1.all(sample => sample == 0.0)
 
-  right = one_ear(play_rest_i16(player), 1)
+  (_, right) = ears(play_rest_i16(player))
   expect right.all(sample => -1 <= sample <= 1)
   expect 0.24 <= F64(right.count(sample => sample != 0)) / 48_000.0 <= 0.26
 }

@@ -3,8 +3,8 @@
 import dirac { Allowance, Head, Options }
 import math { pi, tau }
 import ./scenes {
-  Degrees, Pose, correlation, decibels, difference, ears, energy, heard_angle, mirror, mix, noise,
-  open, place, play_rest, tone, turn, wash,
+  Degrees, Pose, as_fuma, correlation, decibels, difference, ears, energy, heard_angle, mirror, mix,
+  noise, open, place, play_rest, sine, turn, wash,
 }
 
 const length = 8_000
@@ -50,7 +50,7 @@ type Budget = small(SmallAllowance) | large(Allowance)
 fn Source.samples(self) -> List<F32> {
   match self {
     :hiss(seed) => noise(length, seed)
-    :whistle(hertz) => tone(length, F64(hertz))
+    :whistle(hertz) => sine(length, F64(hertz))
     :rumble(seed) => {
       var sound = noise(length, seed)
       for i in 1..length { sound[i] = 0.95 * sound[i - 1] + 0.2 * sound[i] }
@@ -122,7 +122,7 @@ test "a moving source is heard where it is, or a little behind that" (
 ) {
   // It circles to the left, and passes in front after a second.
   var scene = List<F32>()
-  for i, sample in tone(52_000, F64(hertz)) {
+  for i, sample in sine(52_000, F64(hertz)) {
     around = (F64(speed) * F64(i - 48_000) / 48_000.0).to_radians()
     scene.extend([sample, sample * F32(around.sin()), 0.0, sample * F32(around.cos())])
   }
@@ -197,7 +197,7 @@ test "a source overhead is at the left ear when the head tilts right" {
 }
 
 test "sounds in different bands keep their own directions" {
-  (low, high) = (tone(length, 300.0), tone(length, 5_000.0))
+  (low, high) = (sine(length, 300.0), sine(length, 5_000.0))
   player = open(mix(place(low, 90.0), place(high, -90.0)))
 
   (left, right) = ears(play_rest(player))
@@ -223,7 +223,7 @@ test "a source in wash is partly panned" {
 }
 
 test "a sudden turn is over within a frame, and doesn't click" {
-  sound = tone(length, 200.0)
+  sound = sine(length, 200.0)
   var player = open(place(sound, 90.0)), out = List.filled(2 * length, F32(0))
   _ = player.play(Head {}, edit out[..2 * 4_096])
   _ = player.play(Head { yaw: pi }, edit out[2 * 4_096..])
@@ -239,20 +239,14 @@ test "a sudden turn is over within a frame, and doesn't click" {
 
 test "FuMa plays as AmbiX does" {
   ambix = place(noise(3_000), 50.0, 20.0)
-  var fuma = List<F32>()
-  for row in ambix.chunks(4) {
-    fuma.extend([row[0] / F32(2).sqrt(), row[3], row[1], row[2]])
-  }
-
   head = Head { yaw: 0.3, roll: 0.5 }
   expected = play_rest(open(ambix, Options { allowance: 16_384 }), head)
-  actual = play_rest(open(fuma, Options { allowance: 16_384, layout: :fuma }), head)
+  actual = play_rest(open(as_fuma(ambix), Options { allowance: 16_384, layout: :fuma }), head)
   expect decibels(expected, difference(actual, expected)) > 50.0
 }
 
 test "a FuMa source is in its place at the default allowance" {
-  var fuma = List<F32>()
-  for sample in noise(length) { fuma.extend([sample / F32(2).sqrt(), 0.0, sample, 0.0]) }
+  fuma = as_fuma(place(noise(length), 90.0))
   expect heard_angle(play_rest(open(fuma, Options { layout: :fuma }))).is_near(90.0, 0.1)
 }
 

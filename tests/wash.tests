@@ -3,7 +3,9 @@
 import dirac { Allowance, Options }
 import math { pi, tau }
 import random
-import ./scenes { Pose, correlation, decibels, ears, mirror, mix, open, place, play_rest, turn }
+import ./scenes {
+  Pose, correlation, decibels, ears, mirror, mix, open, place, play_rest, pressure_of, turn,
+}
 
 const length = 8 * 48_000
 
@@ -59,14 +61,13 @@ test "wash of any pitch surrounds the head, and keeps its loudness" (
   (left, right) = ears(stereo)
   expect decibels(left, right).is_near(0.0, 2.0)
   expect correlation(stereo).abs() < 0.5
-  expect decibels(stereo, List.filled_by(length, i => samples[4 * i])).is_near(0.0, 1.0)
+  expect decibels(stereo, pressure_of(samples)).is_near(0.0, 1.0)
 }
 
 // A boom with some of its power from one place, and the rest from all around.
 fn partly_direct(hertz: F64, width: F64, percent: Int, azimuth: F64, seed: Int = 1) -> List<F32> {
   (direct, around) = ((F32(percent) / 100.0).sqrt(), (F32(100 - percent) / 100.0).sqrt())
-  other = boom(hertz, width, seed + 1)
-  source = List.filled_by(length, i => direct * other[4 * i])
+  source = pressure_of(boom(hertz, width, seed + 1)).map(sample => direct * sample)
   mix(place(source, azimuth), boom(hertz, width, seed).map(sample => around * sample))
 }
 
