@@ -1,4 +1,4 @@
-type Percent = Int where 0 <= it <= 100
+import /tests/ranges { Percent }
 
 const right = Vector { front: 0.0, left: -1.0, up: 0.0 }
 const all_audible: Levels = [60; band_count]

@@ -1,6 +1,5 @@
 import math { pi }
-
-type Percent = Int where 0 <= it <= 100
+import /tests/ranges { Percent }
 
 const ahead = Vector { front: 1.0, left: 0.0, up: 0.0 }
 

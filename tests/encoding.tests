@@ -1,7 +1,6 @@
 import dirac { Allowance, Encoder, Layout, Options, Player }
+import ./ranges { Length }
 import ./scenes { noise, place, play_rest, play_rest_i16, wash }
-
-type Length = Int where 0 <= it <= 2_500
 
 test "the size depends only on the length and the allowance" {
   (length, frames) = each((0, 1), (1, 2), (1_024, 2), (1_025, 3), (2_048, 3))

@@ -7,10 +7,11 @@ import /src/bands
 import /src/container
 import /src/frame
 import /src/mdct
+import ./ranges { AmpleAllowance, Degrees, Hertz, UpperBand }
 import ./scenes {
-  Degrees, Hum, Pose, correlation, crest, decibels, difference, ears, energy, gain_in_decibels,
-  hum_along, hum_in, mirror, mix, normal_wash, open, open_looping, place, play, play_rest,
-  pressure_of, sine, turn,
+  Hum, Pose, correlation, crest, decibels, difference, ears, energy, gain_in_decibels, hum_along,
+  hum_in, mirror, mix, normal_wash, open, open_looping, place, play, play_rest, pressure_of, sine,
+  turn,
 }
 
 const length = 4 * 48_000
@@ -100,16 +101,14 @@ test "a hum that was saved earlier is centered" {
 
 // The next tests are of any tone with at least half of its band's power.
 
-type Hertz = Int where 20 <= it <= 20_000
-type Percent = Int where 50 <= it <= 99
-type Aside = Int where 0 <= it <= 90
-type AmpleAllowance = Int where 2_048 <= it <= 16_384
+type Share = Int where 50 <= it <= 99  // The percentage of its band's power that a tone has.
+type Leftward = Int where 0 <= it <= 90
 type Moments = Int where 1 <= it <= 12_000
 
 const hertz_per_bin = 48_000.0 / 2_048.0
 
 // Returns the amplitude that gives a tone this share of its band's power, over the rumble.
-fn peak_for_share(hertz: F64, percent: Percent) -> F64 {
+fn peak_for_share(hertz: F64, percent: Share) -> F64 {
   var band = 0, power = 0.0
   while F64(bands.bins(band).1) * hertz_per_bin <= hertz { band += 1 }
 
@@ -155,7 +154,7 @@ fn expect_unwavering(stereo: [F32], recording: [u8], hertz: F64) {
 
 test "a tone that's as near to one ear as the other is centered and steady" (
   whole_hertz: Hertz,
-  share: Percent,
+  share: Share,
   elevation: Degrees,
   pose: Pose,
   allowance: AmpleAllowance,
@@ -174,8 +173,8 @@ test "a tone that's as near to one ear as the other is centered and steady" (
 // The rumble is mirrored with the tone. Otherwise the two recordings would differ by chance.
 test "a tone and its mirror image are equally far out, and no farther than they are" (
   whole_hertz: Hertz,
-  share: Percent,
-  azimuth: Aside,
+  share: Share,
+  azimuth: Leftward,
   pose: Pose,
   allowance: AmpleAllowance,
   seed: u16,
@@ -200,7 +199,7 @@ test "a tone and its mirror image are equally far out, and no farther than they 
 // band is mostly wash, so the tone may have no direction at all.
 fn expect_no_flutter(
   hertz: F64,
-  share: Percent,
+  share: Share,
   azimuth: Degrees?,
   pose: Pose,
   allowance: Allowance,
@@ -216,7 +215,7 @@ fn expect_no_flutter(
 
 test "a steady tone with half of its band's power doesn't flutter, wherever it is" (
   whole_hertz: Hertz,
-  share: Percent,
+  share: Share,
   azimuth: Degrees?,
   pose: Pose,
   allowance: AmpleAllowance,
@@ -376,7 +375,6 @@ test "a tone in light wash doesn't switch on and off in the far ear" {
 type OverWash = Int where 0 <= it <= 26  // In decibels, over the wash in the tone's band.
 type NearEar = Int where 60 <= it <= 90  // The far ear's level then depends most on the spread.
 type BesideEdge = Int where -30 <= it <= 30
-type UpperBand = Int where 1 <= it < bands.band_count
 type Pitch = anywhere(Hertz) | near_edge(UpperBand, BesideEdge)
 
 // Fades a stretch in and out, so that wash at other pitches isn't measured with its tone.
@@ -451,7 +449,7 @@ test "a high tone in the middle of a bin holds its level in each ear" {
 
 // The next are of a tone in front whose pitch swings up and down, as a fan's might. The swing is in
 // hertz each way, and the period is in seconds.
-data Wandering { hertz: F64, swing: F64, period: F64, share: Percent }
+data Wandering { hertz: F64, swing: F64, period: F64, share: Share }
 
 fn Wandering.phase_at(self, moment: Int) -> F64 {
   seconds = F64(moment) / 48_000.0
@@ -471,7 +469,7 @@ fn Wandering.heard(self, seed: Int = 1, allowance: AmpleAllowance = 2_048) -> Hu
 }
 
 // README.md's limits on how far a steady tone's pitch may swing.
-fn most_swing(share: Percent) -> F64 {
+fn most_swing(share: Share) -> F64 {
   if share < 70 { 0.25 } else { 0.75 }
 }
 
@@ -479,7 +477,7 @@ type Tenths = Int where 1 <= it <= 100
 
 test "a tone whose pitch wanders a little is centered" (
   whole_hertz: Hertz,
-  share: Percent,
+  share: Share,
   period: Tenths,
   allowance: AmpleAllowance,
   seed: u16,
@@ -496,7 +494,7 @@ test "a tone whose pitch wanders a little is centered" (
 }
 
 test "the weakest tone for each limit is centered as it wanders, even across the edge of a band" {
-  share: Percent = each(50, 70)
+  share: Share = each(50, 70)
   (hertz, period) = (each(60.0, 93.75, 220.0, 375.0, 1_000.0), each(0.5, 1.0, 2.0))
   expect_centered(Wandering { hertz, swing: most_swing(share), period, share }.heard())
 }
@@ -546,7 +544,7 @@ fn fitted(hertz: F64, loop_length: Size) -> F64 {
 // The tone has no direction, so wherever it's taken for wash it flutters, and loses strength.
 test "a steady tone stays a tone all the way round a loop" (
   whole_hertz: Hertz,
-  share: Percent,
+  share: Share,
   loop_length: LoopLength,
   seed: u16,
 ) {

@@ -2,6 +2,7 @@
 
 import dirac { Allowance, Head, Layout, Loop, LoopOptions, Options }
 import math { tau }
+import ./ranges { Extra }
 import ./scenes {
   as_fuma, crest, difference, ears, energy, heard_angle, noise, normal_wash, open, open_looping,
   place, play, play_rest, pressure_of, sine, unroll,
@@ -81,9 +82,6 @@ test "noise keeps its loudness through the fade and the join" {
   }
 }
 
-// Each of these is up to a little over two frames, so a loop's ends can fall anywhere in a frame.
-type Extra = Int where 0 <= it <= 2_100
-
 data Shape { intro: Extra, fade: Extra, extra: Extra, tail: Extra }
 
 fn Shape.region(self) -> Loop {
@@ -118,12 +116,12 @@ test "silence that spans the join is exact zeros" {
   expect energy(stereo[2 * 120_000..]) > 90.0
 }
 
-type Offset = Int where -9_000 <= it <= 7_000
+type FromJoin = Int where -9_000 <= it <= 7_000
 
 // The gap is only just long enough, and may be anywhere from before the fade to after the splice.
 test "a gap near the join is exact zeros, apart from 2,047 samples at each end" (
   shape: Shape,
-  offset: Offset,
+  offset: FromJoin,
   allowance: Allowance,
   head: Head,
 ) {
@@ -144,7 +142,7 @@ test "a gap near the join is exact zeros, apart from 2,047 samples at each end" 
 
 test "a turn near the join is complete within 2,048 samples" (
   shape: Shape,
-  offset: Offset,
+  offset: FromJoin,
   from: Head,
   to: Head,
 ) {
@@ -156,7 +154,7 @@ test "a turn near the join is complete within 2,048 samples" (
   expect play(edit player, 9_000, to)[2 * 2_048..] == play(edit turned, 9_000, to)[2 * 2_048..]
 }
 
-test "a sudden turn near the join doesn't click" (extra: Extra, offset: Offset) {
+test "a sudden turn near the join doesn't click" (extra: Extra, offset: FromJoin) {
   length = 44_100 + extra
   hertz = 200.0 * 48_000.0 / F64(length)
   var player = open_looping(place(sine(length, hertz, 0.5, crest), 90.0))

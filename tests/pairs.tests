@@ -2,7 +2,8 @@
 
 import dirac { LoopOptions }
 import /src/bands
-import ./scenes { Degrees, energy, hum_in, mix, open, open_looping, place, play, play_rest, sine }
+import ./ranges { Degrees, Percent, UpperBand }
+import ./scenes { energy, hum_in, mix, open, open_looping, place, play, play_rest, sine }
 
 const length = 4 * 48_000
 
@@ -34,9 +35,6 @@ test "a weaker tone keeps its side" {
   stereo = play_rest(open(at_each_ear(sine(length, left, 0.1), sine(length, right, 0.03))))
   expect_own_sides(stereo, left, right)
 }
-
-type UpperBand = Int where 1 <= it < bands.band_count
-type Percent = Int where 0 <= it <= 100
 
 // These are README.md's limits. Tones that are further apart than this are easier.
 type HertzApart = Int where 50 <= it <= 120

@@ -1,9 +1,8 @@
 import dirac { Allowance, Head, Options, Player }
+import ./ranges { Length }
 import ./scenes {
   correlation, decibels, difference, ears, noise, open, place, play_rest, play_rest_i16, sine, wash,
 }
-
-type Length = Int where 0 <= it <= 2_500
 
 test "a sound comes back sample for sample, from the first to the last" {
   sound = noise(each(1, 1_023, 1_024, 1_025, 3_000))

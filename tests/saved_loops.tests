@@ -3,6 +3,7 @@
 import crc
 import dirac { Allowance, BadLoop, Head, Layout, Loop, LoopEncoder, LoopOptions, Options, Player }
 import /src/frame
+import ./ranges { Extra }
 import ./scenes { noise, normal_wash, place, play_rest, unroll }
 
 const example = LoopOptions { start: 30_000, end: 150_000, fade: 10_000 }
@@ -75,11 +76,9 @@ test "played without looping, a recording gives what it would have without its l
   expect play_rest(with_loop, Head { yaw: 1.0 }) == play_rest(without, Head { yaw: 1.0 })
 }
 
-type Fade = Int where 0 <= it <= 2_100
-
 test "a loop adds at most its fade's frames and 20 more" (
-  fade: Fade,
-  extra: Fade,
+  fade: Extra,
+  extra: Extra,
   drawn: Allowance,
 ) {
   silence = List.filled(4 * (2 * fade + extra + 44_100), F32(0))
@@ -92,10 +91,10 @@ test "a loop adds at most its fade's frames and 20 more" (
 }
 
 test "the seam has the sound that one long recording would have there" (
-  intro: Fade,
-  fade: Fade,
-  extra: Fade,
-  tail: Fade,
+  intro: Extra,
+  fade: Extra,
+  extra: Extra,
+  tail: Extra,
   layout: Layout,
 ) {
   (start, options) = (intro + fade, Options { layout })

@@ -3,6 +3,7 @@
 import dirac { Head, Loop, LoopOptions, Options, Player }
 import math { pi, tau }
 import random
+import ./ranges { Degrees }
 
 // Places a sound at an azimuth, in degrees to the left of the front, and an elevation.
 pub fn place(sound: [F32], azimuth: F64, elevation: F64 = 0.0) -> List<F32> {
@@ -62,7 +63,6 @@ pub fn as_fuma(samples: [F32]) -> List<F32> {
   fuma
 }
 
-pub type Degrees = Int where -180 <= it <= 180
 pub data Pose { yaw: Degrees, pitch: Degrees, roll: Degrees }
 
 pub fn Pose.head(self) -> Head {

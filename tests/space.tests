@@ -2,9 +2,10 @@
 
 import dirac { Allowance, Head, Options }
 import math { pi, tau }
+import ./ranges { Degrees, Hertz, SmallAllowance }
 import ./scenes {
-  Degrees, Pose, as_fuma, correlation, decibels, difference, ears, energy, heard_angle, mirror, mix,
-  noise, open, place, play_rest, sine, turn, wash,
+  Pose, as_fuma, correlation, decibels, difference, ears, energy, heard_angle, mirror, mix, noise,
+  open, place, play_rest, sine, turn, wash,
 }
 
 const length = 8_000
@@ -41,10 +42,8 @@ fn play_beside(sound: [F32], degrees: Degrees, pose: Pose, allowance: Allowance)
   stereo
 }
 
-type Hertz = Int where 20 <= it <= 20_000
-type Offset = Int where 0 <= it < 2_048
+type InTwoFrames = Int where 0 <= it < 2_048
 type Source = hiss(u8) | rumble(u8) | whistle(Hertz)
-type SmallAllowance = Int where 512 <= it <= 1_100
 type Budget = small(SmallAllowance) | large(Allowance)
 
 fn Source.samples(self) -> List<F32> {
@@ -97,7 +96,7 @@ test "a hiss keeps its place where the grid is coarsest" {
 
 // The noise that stands in for what there are no bits for matches a click's level only roughly.
 test "a click keeps its place, and roughly its loudness" (
-  at: Offset,
+  at: InTwoFrames,
   degrees: Degrees,
   pose: Pose,
 ) {
@@ -167,11 +166,11 @@ test "a passing car lags as little going left as going right" {
   }
 }
 
-type Semitones = Int where 0 <= it < 104  // Above 40 Hz, so that each octave is drawn as often.
+type SemitonesOver40Hz = Int where 0 <= it < 104  // Each octave is drawn as often.
 type MetersPerSecond = Int where 1 <= it <= 30
 
 test "a passing source keeps up with its place, and its mirror image is heard as that" (
-  pitch: Semitones,
+  pitch: SemitonesOver40Hz,
   speed: MetersPerSecond,
 ) {
   set_time_limit(120s)

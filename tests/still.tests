@@ -2,6 +2,7 @@
 
 import dirac { LoopOptions, Options }
 import random
+import ./ranges { SmallAllowance }
 import ./scenes {
   gain_in_decibels, hum_in, mix, noise, open, open_looping, place, play, play_rest, sine,
 }
@@ -39,7 +40,6 @@ fn expect_still(stereo: [F32], hertz: F64) {
 // Directions with small whole parts are often just halfway between two points of a grid.
 type Part = Int where -6 <= it <= 6
 type Hundreds = Int where 1 <= it <= 100
-type SmallAllowance = Int where 512 <= it <= 1_100
 
 // A hiss near the file's own noise has bands that come and go, and those change the grid.
 type Halvings = Int where 0 <= it <= 12

@@ -3,6 +3,7 @@
 import dirac { Allowance, Options }
 import math { pi, tau }
 import random
+import ./ranges { Percent }
 import ./scenes {
   Pose, correlation, decibels, ears, mirror, mix, open, place, play_rest, pressure_of, turn,
 }
@@ -39,7 +40,7 @@ test "a boom from all around reaches both ears equally" {
   expect decibels(left, right).is_near(0.0, 1.0)
 }
 
-type Semitones = Int where 0 <= it < 120  // Above 20 Hz, so that each octave is drawn as often.
+type SemitonesOver20Hz = Int where 0 <= it < 120  // Each octave is drawn as often.
 type Multiple = Int where 1 <= it <= 4
 
 // README.md's limit. Anything narrower is more like a tone whose pitch wanders.
@@ -47,7 +48,7 @@ fn least_width(hertz: F64) -> F64 { max(25.0, 0.03 * hertz) }
 
 // Narrow noise changes slowly, so over eight seconds chance alone can put the ears 1.5 dB apart.
 test "wash of any pitch surrounds the head, and keeps its loudness" (
-  pitch: Semitones,
+  pitch: SemitonesOver20Hz,
   wider: Multiple,
   pose: Pose,
   allowance: Allowance,
@@ -88,14 +89,13 @@ test "a boom that's partly from one side is louder on that side" {
   expect left_over_right(mirror(samples)).is_near(2.7, 2.0)
 }
 
-type Percent = Int where 0 <= it <= 100
-type Aside = Int where -45 <= it <= 45
+type NearFront = Int where -45 <= it <= 45
 
 // The direct share should be panned, and the rest split evenly.
 test "wash favors neither ear and stays wide, whatever share of it is direct" (
-  pitch: Semitones,
+  pitch: SemitonesOver20Hz,
   percent: Percent,
-  azimuth: Aside,
+  azimuth: NearFront,
   pose: Pose,
   seed: u16,
 ) {
