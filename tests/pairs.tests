@@ -1,9 +1,10 @@
 // Two steady tones in different bands, one at each ear.
 
 import dirac { LoopOptions }
-import /src/bands
 import ./ranges { Degrees, Percent, UpperBand }
-import ./scenes { energy, hum_in, mix, open, open_looping, place, play, play_rest, sine }
+import ./scenes {
+  edge_hertz, energy, hum_in, mix, open, open_looping, place, play, play_rest, sine,
+}
 
 const length = 4 * 48_000
 
@@ -48,7 +49,7 @@ test "tones keep their sides and their pitches, however near to the edge between
   phase: Degrees,
 ) {
   set_time_limit(120s)
-  edge = F64(bands.bins(band).0) * 48_000.0 / 2_048.0
+  edge = edge_hertz(band)
 
   // Both are audible, and each fits the second that's measured a whole number of times.
   low = (edge - 0.1 - min(F64(gap) - 1.0, edge - 21.0) * F64(below_edge) / 100.0).floor()

@@ -3,6 +3,7 @@
 import dirac { Head, Loop, LoopOptions, Options, Player }
 import math { pi, tau }
 import random
+import /src/bands { Band }
 import ./ranges { Degrees }
 
 // Places a sound at an azimuth, in degrees to the left of the front, and an elevation.
@@ -23,6 +24,16 @@ pub fn sine(length: Size, hertz: F64, peak: F64 = 0.5, phase: F64 = 0.0) -> List
 
 // The phase that starts a sine at its peak, where a join would be easiest to hear.
 pub const crest = pi / 2.0
+
+pub const hertz_per_bin = 48_000.0 / 2_048.0
+
+// Returns the pitch at which a band starts.
+pub fn edge_hertz(band: Band) -> F64 { F64(bands.bins(band).0) * hertz_per_bin }
+
+pub fn middle_hertz(band: Band) -> F64 {
+  (start, end) = bands.bins(band)
+  (F64(start + end) / 2.0 * hertz_per_bin).round()
+}
 
 // Noise that comes equally from everywhere.
 pub fn wash(length: Size) -> List<F32> {
@@ -48,6 +59,11 @@ pub fn mix(a: [F32], b: [F32]) -> List<F32> { List.filled_by(a.size, i => a[i] +
 // Swaps a scene's left and right.
 pub fn mirror(samples: [F32]) -> List<F32> {
   List.filled_by(samples.size, i => if i % 4 == 1 { -samples[i] } else { samples[i] })
+}
+
+// Gives a sound no direction.
+pub fn pressure_only(sound: [F32]) -> List<F32> {
+  List.filled_by(4 * sound.size, i => if i % 4 == 0 { sound[i / 4] } else { 0.0 })
 }
 
 pub fn pressure_of(samples: [F32]) -> List<F32> {
