@@ -24,7 +24,6 @@ Frames:
 
 What's heard:
 - Stereo is panned by level, with no model of a head. So a source in front and its mirror image behind sound the same until the head turns.
-- A new head angle fades in over the next whole frame.
 - A band's spread and direction have slack, so that they don't flicker. A slow change is heard a little late, and a partly direct sound's ratio of wash can be out by a factor of 1.45 before it's rounded.
 - A band has one direction, so two sounds that share a band are heard as one wider sound. The border between two bands moves by up to 23 Hz, to part two sounds or to clear a tone.
 - Below 6 kHz, a sound that's mostly direct has its width as a difference of phase between the ears, which sways every 0.7 seconds. It's a little narrower than the input, and has no width below 23 Hz.
