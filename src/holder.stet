@@ -4,7 +4,6 @@
 // rounded first one way and then the other, and a tone's level in each ear would jump. So each has
 // some slack, like a loose gear: it only moves when what's measured is further from it than that.
 
-import arrays
 import ./analysis { Estimates }
 import ./bands { Band, band_count }
 import ./clues { Allowance, Cut, Placement, Placements }
@@ -36,7 +35,7 @@ pub fn Holder.hold(
   @steady_directions(estimates, can_be_coarse)
   @align_with(loudest, estimates, can_be_coarse)
 
-  var placements = arrays.map(@held, held => held.placement())
+  var placements = @placements()
   if can_be_coarse {
     @grid.round(edit placements, loudest, bands.measure_levels(pressure), allowance)
   }
@@ -90,8 +89,13 @@ inline fn Holder.align_with(edit self, leader: Band, estimates: Estimates, can_b
   }
 }
 
-inline fn Held.placement(self) -> Placement {
-  Placement { direction: @direction, diffuseness: @diffuseness }
+inline fn Holder.placements(self) -> Placements {
+  var all = [Placement { direction: nowhere, diffuseness: 1.0 }; band_count]
+  for band, held in @held {
+    all[band] = Placement { direction: held.direction, diffuseness: held.diffuseness }
+  }
+
+  all
 }
 
 // Nothing is held in the two widest spreads, where no tone has half of a band's power.
